@@ -1,0 +1,82 @@
+// Checks a list of definitions, and resolves their inputs from names to positions in that list.
+import ./features { Feature }
+
+pub type DefinitionError =
+  | duplicate_name(Text)
+  | negative_delay(Text)
+  | empty_window(Text)
+  | unknown_input(UnknownInput)
+
+pub data UnknownInput { feature: Text, input: Text }
+
+DefinitionError is Shown {
+  fn text(self) -> Text {
+    match self {
+      :duplicate_name(name) => "{name} is defined more than once"
+      :negative_delay(name) => "{name} has a negative delay, which would read the future"
+      :empty_window(name) => "{name} needs a window that's longer than 0s"
+      :unknown_input(unknown) => "{unknown.feature} uses {unknown.input}, which isn't defined"
+    }
+  }
+}
+
+// Definitions that passed every check. `inputs` has, for each feature, the positions of its inputs.
+pub type Catalog { pub readonly features: List<Feature>, pub readonly inputs: List<List<Size>> }
+  claim every feature in @features { feature.delay >= 0s }
+  claim every i in 0..@features.size {
+    every j in 0..i { @features[i].name != @features[j].name }
+  }
+
+  claim @inputs.size == @features.size
+    and every i, feature in @features { resolves(@features, feature.inputs(), @inputs[i]) }
+
+// Whether the features at `positions` have these names, in this order.
+pub spec fn resolves(features: [Feature], names: [Text], positions: [Size]) -> Bool {
+  positions.size == names.size and every k, position in positions {
+    position < features.size and features[position].name == names[k]
+  }
+}
+
+pub fn Catalog.new(features: [Feature]) -> Catalog fails DefinitionError {
+  claim if succeeds { identical(result.features[..], features) }
+
+  for feature in features { check_times(feature) }
+  positions = positions_by_name(features)
+  inputs = features.map(feature => resolve_inputs(feature, positions))
+  Catalog { features, inputs }
+}
+
+fn check_times(feature: Feature) fails DefinitionError {
+  if feature.delay < 0s { fail :negative_delay(feature.name) }
+  if feature.rule is :raw(raw) and raw.reading is :rolling(rolling) and rolling.window <= 0s {
+    fail :empty_window(feature.name)
+  }
+}
+
+// Whether `positions` leads from each feature's name to that feature, and has nothing else.
+spec fn is_index_of(positions: Map<Text, Size>, features: [Feature]) -> Bool {
+  (every i, feature in features { positions.get(feature.name) == i })
+    and every name, i in positions { i < features.size and features[i].name == name }
+}
+
+fn positions_by_name(features: [Feature]) -> Map<Text, Size> fails DefinitionError {
+  claim if succeeds { is_index_of(result, features) }
+
+  var positions = Map<Text, Size>()
+  for position, feature in features {
+    invariant is_index_of(positions, features[..position])
+
+    if positions.has(feature.name) { fail :duplicate_name(feature.name) }
+    positions[feature.name] = position
+  }
+
+  positions
+}
+
+fn resolve_inputs(feature: Feature, positions: Map<Text, Size>) -> List<Size>
+    fails DefinitionError {
+  feature.inputs().map(input => {
+    positions.get(input)
+      else fail DefinitionError.unknown_input(UnknownInput { feature: feature.name, input })
+  })
+}
