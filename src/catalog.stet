@@ -1,4 +1,5 @@
 // Checks a list of definitions, and resolves their inputs from names to positions in that list.
+import graph
 import ./features { Feature }
 
 pub type DefinitionError =
@@ -6,6 +7,8 @@ pub type DefinitionError =
   | negative_delay(Text)
   | empty_window(Text)
   | unknown_input(UnknownInput)
+  // Each of these features uses the next, and the last uses the first.
+  | cycle(List<Text>)
 
 pub data UnknownInput { feature: Text, input: Text }
 
@@ -16,12 +19,21 @@ DefinitionError is Shown {
       :negative_delay(name) => "{name} has a negative delay, which would read the future"
       :empty_window(name) => "{name} needs a window that's longer than 0s"
       :unknown_input(unknown) => "{unknown.feature} uses {unknown.input}, which isn't defined"
+      :cycle(names) => {
+        "a definition refers to itself: {(names + names.first_items(1)).join(" -> ")}"
+      }
     }
   }
 }
 
-// Definitions that passed every check. `inputs` has, for each feature, the positions of its inputs.
-pub type Catalog { pub readonly features: List<Feature>, pub readonly inputs: List<List<Size>> }
+// Definitions that passed every check. The three lists are indexed alike.
+pub type Catalog {
+  pub readonly features: List<Feature>,
+  // The positions of each feature's inputs.
+  pub readonly inputs: List<List<Size>>,
+  // Each feature's place in an order that has inputs before the features that use them.
+  pub readonly ranks: List<Size>,
+}
   claim every feature in @features { feature.delay >= 0s }
   claim every i in 0..@features.size {
     every j in 0..i { @features[i].name != @features[j].name }
@@ -29,6 +41,14 @@ pub type Catalog { pub readonly features: List<Feature>, pub readonly inputs: Li
 
   claim @inputs.size == @features.size
     and every i, feature in @features { resolves(@features, feature.inputs(), @inputs[i]) }
+
+  claim is_ranking(@ranks, @inputs)
+
+spec fn is_ranking(ranks: [Size], inputs: [List<Size>]) -> Bool {
+  ranks.size == inputs.size and every user in 0..inputs.size {
+    every input in inputs[user] { input < ranks.size and ranks[input] < ranks[user] }
+  }
+}
 
 // Whether the features at `positions` have these names, in this order.
 pub spec fn resolves(features: [Feature], names: [Text], positions: [Size]) -> Bool {
@@ -43,7 +63,11 @@ pub fn Catalog.new(features: [Feature]) -> Catalog fails DefinitionError {
   for feature in features { check_times(feature) }
   positions = positions_by_name(features)
   inputs = features.map(feature => resolve_inputs(feature, positions))
-  Catalog { features, inputs }
+  ranks = rank(inputs) catch cycle {
+    fail :cycle(cycle.nodes.map(position => features[position].name))
+  }
+
+  Catalog { features, inputs, ranks }
 }
 
 fn check_times(feature: Feature) fails DefinitionError {
@@ -79,4 +103,38 @@ fn resolve_inputs(feature: Feature, positions: Map<Text, Size>) -> List<Size>
     positions.get(input)
       else fail DefinitionError.unknown_input(UnknownInput { feature: feature.name, input })
   })
+}
+
+fn rank(inputs: [List<Size>]) -> List<Size> fails graph.Cycle {
+  claim if succeeds { is_ranking(result, inputs) }
+
+  uses = graph.Graph.from_edges(inputs.size, edges_of(inputs)) else {
+    panic("the inputs are resolved, and there are fewer than 2^30")
+  }
+
+  order = uses.reverse_toposort()
+  var ranks = List<Size>.filled(inputs.size, 0)
+  for place, position in reverse order {
+    invariant ranks.size == inputs.size
+    invariant every i in place..order.size {
+      place <= ranks[order[i]] <= i and order[ranks[order[i]]] == order[i]
+    }
+
+    ranks[position] = place
+  }
+
+  ranks
+}
+
+fn edges_of(inputs: [List<Size>]) -> List<(Int, Int)> {
+  claim every user in 0..inputs.size {
+    every input in inputs[user] { result.has((user, input)) }
+  }
+
+  var edges = List<(Int, Int)>()
+  for user in 0..inputs.size {
+    for input in inputs[user] { edges.push((user, input)) }
+  }
+
+  edges
 }
