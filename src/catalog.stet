@@ -9,6 +9,8 @@ pub type DefinitionError =
   | unknown_input(UnknownInput)
   // Each of these features uses the next, and the last uses the first.
   | cycle(List<Text>)
+  // The delays along a chain to this feature add up to more than a Duration holds.
+  | delays_too_long(Text)
 
 pub data UnknownInput { feature: Text, input: Text }
 
@@ -19,6 +21,7 @@ DefinitionError is Shown {
       :negative_delay(name) => "{name} has a negative delay, which would read the future"
       :empty_window(name) => "{name} needs a window that's longer than 0s"
       :unknown_input(unknown) => "{unknown.feature} uses {unknown.input}, which isn't defined"
+      :delays_too_long(name) => "the delays that lead to {name} add up to over 36,000 years"
       :cycle(names) => {
         "a definition refers to itself: {(names + names.first_items(1)).join(" -> ")}"
       }

@@ -1,0 +1,26 @@
+// The words that the claims use for chains. They read only the caller's own definitions, and a
+// chain is a list of positions in those.
+import ./features { Feature }
+
+// Whether each feature of the chain names the next one as an input.
+pub spec fn is_chain(features: [Feature], chain: [Size]) -> Bool {
+  chain.size > 0
+    and (every position in chain { position < features.size })
+    and every i in 1..chain.size { features[chain[i - 1]].inputs().has(features[chain[i]].name) }
+}
+
+// Whether it's a chain from some derived feature down to `end`.
+pub spec fn leads_to(features: [Feature], chain: [Size], end: Int) -> Bool {
+  is_chain(features, chain)
+    and features[chain[0]].rule is :derived(_)
+    and chain[chain.size - 1] == end
+}
+
+// The exact sum of the delays of every feature in the chain, both ends included, in microseconds.
+pub spec fn total_delay(features: [Feature], chain: [Size]) -> Int {
+  chain.sum(position => if position < features.size {
+    features[position].delay.micros()
+  } else {
+    0
+  })
+}

@@ -1,0 +1,123 @@
+// Walks each derivation, to work out which values a row needs and how far before the label time.
+// None of that depends on the label time, so it's done once.
+import ./catalog { Catalog, DefinitionError }
+import ./chains { leads_to, total_delay }
+import ./features { Feature }
+
+// A feature's value at the cutoff that's `lag` before the label time. Chains that reach a feature
+// with the same total delay share a step, since there can be exponentially many of them.
+pub data Step { feature: Size, lag: Duration }
+
+// The steps in the order that they were found, each with a chain that led to it.
+type Found = Map<Step, ProofOnly<List<Size>>>
+
+pub type Schedule {
+  pub readonly catalog: Catalog,
+  pub readonly steps: List<Step>,
+  // For each step, the steps that give it its inputs.
+  pub readonly inputs: List<List<Size>>,
+  // For each step, a chain that led to it.
+  pub readonly chains: ProofOnly<List<List<Size>>>,
+  // The positions of the derived features. The steps begin with one for each of these.
+  pub readonly columns: List<Size>,
+}
+  claim @chains.size == @steps.size
+    and every i, step in @steps { is_reached_by(@catalog.features, step, @chains[i]) }
+
+  claim @inputs.size == @steps.size
+    and every i, step in @steps { are_inputs_of(@catalog, @steps, step, @inputs[i]) }
+
+  claim @columns[..] == derived_positions(@catalog.features)
+  claim begins_with_columns(@catalog.features, @steps, @columns)
+
+pub spec fn derived_positions(features: [Feature]) -> [Int] {
+  range_list(0, features.size).filter(position => features[position].rule is :derived(_))
+}
+
+spec fn begins_with_columns(features: [Feature], steps: [Step], columns: [Size]) -> Bool {
+  columns.size <= steps.size and every i, position in columns {
+    position < features.size
+      and steps[i].feature == position
+      and steps[i].lag == features[position].delay
+  }
+}
+
+// Whether the chain leads to the step's feature, and its delays add up to the step's lag.
+pub spec fn is_reached_by(features: [Feature], step: Step, chain: [Size]) -> Bool {
+  leads_to(features, chain, step.feature) and step.lag.micros() == total_delay(features, chain)
+}
+
+// Whether `inputs` has a step for each input of the step's feature, earlier by that input's delay.
+pub spec fn are_inputs_of(catalog: Catalog, steps: [Step], step: Step, inputs: [Size]) -> Bool {
+  step.feature < catalog.features.size
+    and inputs.size == catalog.inputs[step.feature].size
+    and every k, input in inputs {
+      input < steps.size
+        and steps[input].feature == catalog.inputs[step.feature][k]
+        and steps[input].lag.micros()
+          == step.lag.micros() + catalog.features[steps[input].feature].delay.micros()
+    }
+}
+
+spec fn are_all_reached(features: [Feature], found: Found) -> Bool {
+  every step, chain in found { is_reached_by(features, step, chain) }
+}
+
+pub fn Schedule.new(take catalog: Catalog) -> Schedule fails DefinitionError {
+  claim if succeeds { identical(result.catalog, old catalog) }
+
+  var found = Found(), columns = List<Size>()
+  for position, feature in catalog.features {
+    invariant are_all_reached(catalog.features, found)
+    invariant columns[..]
+      == range_list(0, position).filter(i => catalog.features[i].rule is :derived(_))
+    invariant columns.size == found.size and every column in columns { column < position }
+    invariant begins_with_columns(catalog.features, found.keys(), columns)
+
+    if feature.rule is :derived(_) {
+      found[Step { feature: position, lag: feature.delay }] = proof_only([position])
+      columns.push(position)
+    }
+  }
+
+  var inputs = List<List<Size>>()
+  while inputs.size < found.size {
+    invariant are_all_reached(catalog.features, found)
+    invariant begins_with_columns(catalog.features, found.keys(), columns)
+    invariant inputs.size <= found.size
+    invariant every i in 0..inputs.size {
+      are_inputs_of(catalog, found.keys(), found.keys()[i], inputs[i])
+    }
+
+    inputs.push(find_inputs(catalog, edit found, inputs.size))
+  }
+
+  Schedule { catalog, steps: found.keys(), inputs, chains: proof_only(found.values()), columns }
+}
+
+// Returns the steps that give step number `user` its inputs, and adds those that are new.
+fn find_inputs(catalog: Catalog, edit found: Found, user: Size) -> List<Size>
+    fails DefinitionError {
+  proved require user < found.size and are_all_reached(catalog.features, found)
+  claim if succeeds { are_all_reached(catalog.features, found) }
+  claim if succeeds { (old found).keys().is_prefix_of(found.keys()) }
+  claim if succeeds {
+    are_inputs_of(catalog, found.keys(), (old found).keys()[user], result)
+  }
+
+  step = found.key_at(user)
+  spec chain = found.value_at(user)
+  var inputs = List<Size>()
+  for feature in catalog.inputs[step.feature] {
+    lag = add_delay(step.lag, catalog.features[feature])
+    inputs.push(found.position_or_insert(Step { feature, lag }, proof_only(chain + [feature])))
+  }
+
+  inputs
+}
+
+// A plain + would clamp the sum, which would make a cutoff too late.
+fn add_delay(lag: Duration, feature: Feature) -> Duration fails DefinitionError {
+  Duration.checked_from_micros(lag.micros() + feature.delay.micros())
+    else fail :delays_too_long(feature.name)
+}
