@@ -1,19 +1,153 @@
-// Computes derived features as they were known at each label time.
+// Computes derived features as they were known at each label time. Each raw value is fetched up to
+// a cutoff, which is the label time minus the delays along the chain of features that led to it.
 
 pub module
 
 must be proved
 
+import ./src/catalog { Catalog }
+import ./src/chains { leads_to, total_delay }
 import ./src/features
-
-pub type Derived = features.Derived
-
-pub type Rolling = features.Rolling
-
-pub type Reading = features.Reading
-
-pub type Raw = features.Raw
-
-pub type Rule = features.Rule
+import ./src/lookups { call_lookup, read_raw }
+import ./src/schedule { Schedule, derived_positions }
 
 pub type Feature = features.Feature
+pub type Rule = features.Rule
+pub type Raw = features.Raw
+pub type Reading = features.Reading
+pub type Rolling = features.Rolling
+pub type Derived = features.Derived
+
+pub type Request = lookups.Request
+pub type Observation = lookups.Observation
+
+pub type DefinitionError = catalog.DefinitionError
+pub type UnknownInput = catalog.UnknownInput
+pub type FutureValue = lookups.FutureValue
+pub type CutoffOutOfRange = schedule.CutoffOutOfRange
+
+// Checked definitions, ready to be computed at any label times. It has its own copy of them.
+pub type Plan {
+  schedule: Schedule,
+  // The numbers of the schedule's steps, with inputs before the steps that use them.
+  order: List<Size>,
+}
+
+// `columns` names the derived features, in the order of their definitions.
+pub data Table { columns: List<Text>, rows: List<Row> }
+
+// There's a value for each column, which is none if it's missing.
+pub data Row { label_time: Moment, values: List<F64?> }
+
+// Checks the definitions, which may be in any order.
+pub fn Plan.new(definitions: [Feature]) -> Plan fails DefinitionError {
+  claim if succeeds { identical(result.definitions(), definitions) }
+
+  walked = Schedule.new(Catalog.new(definitions))
+  var order = List<Size>.filled_by(walked.steps.size, step => step)
+  order.sort_by_int(step => walked.catalog.ranks[walked.steps[step].feature])
+  Plan { schedule: walked, order }
+}
+
+pub fn Plan.definitions(self) -> [Feature] { @schedule.catalog.features }
+
+// Computes every derived feature at every label time, with the rows in the order of `label_times`.
+//
+// `lookup` returns the observations that a request covers, in any order. Older ones are ignored,
+// but one from after the cutoff fails the whole call, as does a failure of the lookup's own.
+pub fn Plan.compute<E>(
+  self,
+  label_times: [Moment],
+  lookup: readonly fn(Request) -> List<Observation> fails E,
+) -> Table fails E | FutureValue | CutoffOutOfRange {
+  claim before call_lookup(request, _) {
+    any label_time in label_times { @has_chain_for(request, label_time) }
+  }
+
+  claim if succeeds {
+    result.columns[..] == derived_positions(@definitions()).map(at => @definitions()[at].name)
+  }
+
+  claim if succeeds { result.rows.map(row => row.label_time) == label_times }
+  claim if succeeds {
+    every row in result.rows { row.values.size == result.columns.size }
+  }
+
+  columns = @schedule.columns.map(position => @definitions()[position].name)
+  var rows = List<Row>()
+  for label_time in label_times { rows.push(@compute_row(label_time, lookup)) }
+  Table { columns, rows }
+}
+
+// Returns a derived feature's value in each row, or none if there's no such column.
+pub fn Table.column(self, name: Str) -> List<F64?>? {
+  column = try @columns.find_where(each => each == name)
+  @rows.map(row => row.values[column])
+}
+
+fn Plan.compute_row<E>(
+  self,
+  label_time: Moment,
+  lookup: readonly fn(Request) -> List<Observation> fails E,
+) -> Row fails E | FutureValue | CutoffOutOfRange {
+  claim before call_lookup(request, _) { @has_chain_for(request, label_time) }
+
+  // Nothing is asked for that wouldn't have been available yet at this row's label time.
+  claim before call_lookup(request, _) {
+    any feature in @definitions() {
+      feature.rule is :raw(raw)
+        and raw.source == request.source
+        and request.cutoff.micros() + feature.delay.micros() <= label_time.micros()
+        and request.cutoff <= label_time
+    }
+  }
+
+  claim if succeeds {
+    result.label_time == label_time and result.values.size == @schedule.columns.size
+  }
+
+  var values = List<F64?>.filled(@schedule.steps.size, none)
+  for step in @order {
+    values[step] = @compute_step(step, label_time, values, lookup)
+  }
+
+  Row { label_time, values: values[..@schedule.columns.size] }
+}
+
+// `values` has the values of the steps that come earlier in the order.
+fn Plan.compute_step<E>(
+  self,
+  step: Size,
+  label_time: Moment,
+  values: [F64?],
+  lookup: readonly fn(Request) -> List<Observation> fails E,
+) -> F64? fails E | FutureValue | CutoffOutOfRange {
+  claim before call_lookup(request, _) {
+    step < @schedule.chains.size
+      and is_request_of(@definitions(), @schedule.chains[step], label_time, request)
+  }
+
+  match @definitions()[@schedule.steps[step].feature].rule {
+    :raw(raw) => read_raw(raw, @schedule.cutoff(step, label_time), lookup)
+    :derived(derived) => derived.formula(@schedule.inputs[step].map(input => values[input]))
+  }
+}
+
+spec fn Plan.has_chain_for(self, request: Request, label_time: Moment) -> Bool {
+  any chain in @schedule.chains { is_request_of(@definitions(), chain, label_time, request) }
+}
+
+// Whether the chain goes from a derived feature to a raw one with the request's source, and the
+// request's cutoff is exactly the label time minus the chain's delays.
+spec fn is_request_of(
+  definitions: [Feature],
+  chain: [Size],
+  label_time: Moment,
+  request: Request,
+) -> Bool {
+  chain.last() is some(end)
+    and leads_to(definitions, chain, end)
+    and definitions[end].rule is :raw(raw)
+    and request.source == raw.source
+    and request.cutoff.micros() == label_time.micros() - total_delay(definitions, chain)
+}

@@ -121,3 +121,23 @@ fn add_delay(lag: Duration, feature: Feature) -> Duration fails DefinitionError 
   Duration.checked_from_micros(lag.micros() + feature.delay.micros())
     else fail :delays_too_long(feature.name)
 }
+
+// A feature's cutoff would be before the first Moment, about 18,000 years before 1970.
+pub data CutoffOutOfRange { feature: Text, label_time: Moment }
+
+CutoffOutOfRange is Shown {
+  fn text(self) -> Text {
+    "the cutoff of {@feature} for {@label_time} is too far in the past"
+  }
+}
+
+// A plain - would clamp the result, which would make it too late.
+pub fn Schedule.cutoff(self, step: Size, label_time: Moment) -> Moment fails CutoffOutOfRange {
+  require step < @steps.size
+  spec exact = label_time.micros() - total_delay(@catalog.features, @chains[step])
+  claim if exact >= -(1 << 59) { succeeds and result.micros() == exact } else { fails }
+
+  Step { feature, lag } = @steps[step]
+  Moment.checked_from_micros(label_time.micros() - lag.micros())
+    else fail CutoffOutOfRange { feature: @catalog.features[feature].name, label_time }
+}

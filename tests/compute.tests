@@ -1,0 +1,80 @@
+import cutoffs { CutoffOutOfRange, Feature, FutureValue, Observation, Plan, Request }
+import ./helpers { clock, hour, refund_rate }
+
+fn shop(request: Request) -> List<Observation> {
+  values: List<(Int, F64)> = if request.source == "orders" {
+    [(10, 60.0), (20, 40.0), (28, 100.0)]
+  } else {
+    [(21, 5.0), (22, 20.0), (23, 25.0)]
+  }
+
+  values.map(((n, value)) => Observation { at: hour(n), value }).filter(o => request.covers(o.at))
+}
+
+test "a ratio of two rolling sums uses only what was known" {
+  table = Plan.new(refund_rate()).compute([hour(5), hour(28), hour(30), hour(31), hour(37)], shop)
+  expect table.columns == ["refund_rate"]
+  expect table.column("refund_rate") == [none, 0.0, 0.25, 0.25, 50.0 / 140.0]
+  expect table.column("sales") is none
+}
+
+test "a feature that's reached by two chains has a cutoff for each" {
+  plan = Plan.new([
+    Feature.ratio("growth", "now", "before", 1h),
+    Feature.lagged("before", "now", 24h),
+    Feature.lagged("now", "time", 2h),
+    Feature.latest("time", "clock", 4h),
+  ])
+
+  table = plan.compute([hour(100)], clock)
+  expect table.columns == ["growth", "before", "now"]
+  expect table.rows[0].values == [93.0 / 69.0, 70.0, 94.0]
+}
+
+fn hour_late() -> Plan {
+  Plan.new([Feature.latest("time", "clock", 1h), Feature.lagged("late", "time", 0s)])
+}
+
+test "label times may be unsorted, repeated or far in the future" {
+  table = hour_late().compute([hour(9), hour(-3), hour(9), hour(100_000_000)], clock)
+  expect table.column("late") == [8.0, -4.0, 8.0, 99_999_999.0]
+}
+
+fn never_called(_request: Request) -> List<Observation> { panic("nothing should be fetched") }
+
+test "nothing is fetched without label times or derived features" {
+  table = hour_late().compute([], never_called)
+  expect table.columns == ["late"] and table.rows.is_empty()
+  expect Plan.new([]).compute([hour(1)], never_called).rows[0].values.is_empty()
+  expect Plan.new(refund_rate()[..2]).compute([hour(1)], never_called).columns.is_empty()
+}
+
+test "a cycle leaves no plan to compute, even beside sound features" {
+  definitions = refund_rate() + [Feature.lagged("echo", "echo", 1h)]
+  expect Plan.new(definitions) fails :cycle(["echo"])
+}
+
+test "a lookup that ignores its cutoff fails the call, even in the last row" {
+  everything = [Observation { at: hour(5), value: 1.0 }]
+  expect hour_late().compute([hour(9), hour(6), hour(5)], _ => everything) fails FutureValue {
+    source: "clock",
+    cutoff: hour(4),
+    at: hour(5),
+  }
+}
+
+data StoreIsDown {}
+
+test "a lookup's own failure reaches the caller" {
+  expect hour_late().compute([hour(1)], _ => fail StoreIsDown {}) fails StoreIsDown {}
+}
+
+test "a cutoff before the first Moment is refused, and not clamped" {
+  first = Moment.checked_from_micros(-(1 << 59)) else panic("it's in range")
+  expect hour_late().compute([first + 1h], clock).rows.size == 1
+  label_time = first + 1h - 1us
+  expect hour_late().compute([label_time], clock) fails CutoffOutOfRange {
+    feature: "time",
+    label_time,
+  }
+}

@@ -1,0 +1,17 @@
+import cutoffs { Feature, Observation, Request }
+
+pub fn hour(n: Int) -> Moment { Moment.epoch() + n * 1h }
+
+// A lookup whose one value is its cutoff, in hours, so that a feature's value shows its cutoff.
+pub fn clock(request: Request) -> List<Observation> {
+  [Observation { at: request.cutoff, value: (request.cutoff - hour(0)).float_seconds() / 3600.0 }]
+}
+
+// The README's example.
+pub fn refund_rate() -> List<Feature> {
+  [
+    Feature.rolling_sum("refunds", source: "refunds", window: 24h, delay: 6h),
+    Feature.rolling_sum("sales", source: "orders", window: 24h, delay: 1h),
+    Feature.ratio("refund_rate", "refunds", "sales", delay: 2h),
+  ]
+}
