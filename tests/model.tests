@@ -1,0 +1,102 @@
+// Compares the package with a slow model that follows the spec's words, on generated definitions.
+import cutoffs { Feature, Observation, Plan, Request }
+import ./helpers { hour }
+
+// The numbers are small so that chains meet, and values fall on cutoffs and on windows' edges.
+type Hours = Int where 0 <= it <= 3
+type Time = Int where 0 <= it <= 20
+type Source = orders | prices
+
+// An input is picked from among the sketches before this one, so there's never a cycle.
+type Kind = latest(Source) | sum(Source, Hours) | mix(u8, u8) | lagged(u8)
+data Sketch { kind: Kind, delay: Hours }
+data Event { source: Source, at: Time, value: u8 }
+
+data World { drawn: List<Sketch>, is_reversed: Bool, events: List<Event> } where drawn.size <= 9
+
+// The first is always raw, so that the others have something to use.
+fn World.sketches(self) -> List<Sketch> { [Sketch { kind: :sum(:orders, 3), delay: 1 }] + @drawn }
+
+// It matters here which input is which, and whether each is missing.
+fn mix(values: [F64?]) -> F64? { 2.0 * (values[0] else -1.0) + 3.0 * (try values[1]) }
+
+fn World.definitions(self) -> List<Feature> {
+  var definitions = List<Feature>()
+  for n, Sketch { kind, delay } in @sketches() {
+    definitions.push(match kind {
+      :latest(source) => Feature.latest("{n}", source.name, delay * 1h)
+      :sum(source, hours) => Feature.rolling_sum("{n}", source.name, (hours + 1) * 1h, delay * 1h)
+      :mix(a, b) => Feature.derived("{n}", ["{Int(a) % n}", "{Int(b) % n}"], mix, delay * 1h)
+      :lagged(a) => Feature.lagged("{n}", "{Int(a) % n}", delay * 1h)
+    })
+  }
+
+  if @is_reversed { definitions.reverse() }
+  definitions
+}
+
+// This returns all that's known by the cutoff, however little was asked for.
+fn World.lookup(self, request: Request) -> List<Observation> {
+  @events
+    .filter(event => event.source.name == request.source and hour(event.at) <= request.cutoff)
+    .map(event => Observation { at: hour(event.at), value: F64(event.value) })
+}
+
+// This returns as little as the request allows.
+fn World.sparing_lookup(self, request: Request) -> List<Observation> {
+  covered = @lookup(request).filter(each => request.covers(each.at)).sorted_by(each => each.at)
+  if request.is_latest_only { covered.last_items(1) } else { covered }
+}
+
+// The model: the value of sketch `n` for someone who needs it at hour `needed_at`.
+fn World.value(self, n: Int, needed_at: Int) -> F64? {
+  sketch = @sketches()[n]
+  cutoff = needed_at - sketch.delay
+  match sketch.kind {
+    :latest(source) => {
+      var newest: Event? = none
+      for event in @events {
+        if event.source == source and (newest?.at else 0) <= event.at <= cutoff { newest = event }
+      }
+
+      F64((try newest).value)
+    }
+    :sum(source, hours) => {
+      inside =
+        @events.filter(event => event.source == source and cutoff - hours <= event.at <= cutoff)
+      F64(inside.sum(event => Int(event.value)))
+    }
+    :mix(a, b) => mix([@value(Int(a) % n, cutoff), @value(Int(b) % n, cutoff)])
+    :lagged(a) => @value(Int(a) % n, cutoff)
+  }
+}
+
+fn World.derived(self) -> List<Int> {
+  var derived = List<Int>()
+  for n, sketch in @sketches() {
+    if sketch.kind is :mix(_, _) | :lagged(_) { derived.push(n) }
+  }
+
+  if @is_reversed { derived.reverse() }
+  derived
+}
+
+test "every value is the model's" (world: World, labels: [Time; 3]) {
+  plan = Plan.new(world.definitions())
+  table = plan.compute(labels.map(hour), request => world.lookup(request))
+  expect table.columns == world.derived().map(n => "{n}")
+  expect table.rows.size == labels.size
+  for i, label in labels {
+    expect table.rows[i].label_time == hour(label)
+    expect table.rows[i].values == world.derived().map(n => world.value(n, label))
+  }
+
+  expect plan.compute(labels.map(hour), request => world.sparing_lookup(request)) == table
+}
+
+test "what happens after a label time doesn't change its row" (world: World, label: Time) {
+  past = World { ..world, events: world.events.filter(event => event.at <= label) }
+  plan = Plan.new(world.definitions())
+  with_future = plan.compute([hour(20), hour(label)], request => world.lookup(request))
+  expect with_future.rows[1] == plan.compute([hour(label)], request => past.lookup(request)).rows[0]
+}
