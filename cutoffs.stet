@@ -9,6 +9,7 @@ import ./src/catalog { Catalog }
 import ./src/chains { leads_to, total_delay }
 import ./src/features
 import ./src/lookups { call_lookup, read_raw }
+import ./src/report { is_true_to }
 import ./src/schedule { Schedule, derived_positions }
 
 pub type Feature = features.Feature
@@ -20,6 +21,9 @@ pub type Derived = features.Derived
 
 pub type Request = lookups.Request
 pub type Observation = lookups.Observation
+
+pub type Trace = report.Trace
+pub type Link = report.Link
 
 pub type DefinitionError = catalog.DefinitionError
 pub type UnknownInput = catalog.UnknownInput
@@ -79,6 +83,20 @@ pub fn Plan.compute<E>(
   Table { columns, rows }
 }
 
+// Reports how each cutoff behind a derived feature's value is reached, without fetching anything.
+// It returns none if there's no such derived feature.
+//
+// If several chains reach a raw feature with the same total delay, they share one lookup, and its
+// trace shows the first of them.
+pub fn Plan.explain(self, name: Str, label_time: Moment) -> List<Trace>? fails CutoffOutOfRange {
+  claim if succeeds and result is some(traces) {
+    every trace in traces { is_true_to(@definitions(), name, label_time, trace) }
+  }
+
+  column = try @schedule.columns.find_where(position => @definitions()[position].name == name)
+  report.traces(@schedule, column, label_time)
+}
+
 // Returns a derived feature's value in each row, or none if there's no such column.
 pub fn Table.column(self, name: Str) -> List<F64?>? {
   column = try @columns.find_where(each => each == name)
@@ -127,7 +145,7 @@ fn Plan.compute_step<E>(
       and is_request_of(@definitions(), @schedule.chains[step], label_time, request)
   }
 
-  match @definitions()[@schedule.steps[step].feature].rule {
+  match @schedule.feature_of(step).rule {
     :raw(raw) => read_raw(raw, @schedule.cutoff(step, label_time), lookup)
     :derived(derived) => derived.formula(@schedule.inputs[step].map(input => values[input]))
   }

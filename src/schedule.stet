@@ -122,6 +122,12 @@ fn add_delay(lag: Duration, feature: Feature) -> Duration fails DefinitionError 
     else fail :delays_too_long(feature.name)
 }
 
+pub fn Schedule.feature_of(self, step: Size) -> read Feature {
+  require step < @steps.size
+
+  @catalog.features[@steps[step].feature]
+}
+
 // A feature's cutoff would be before the first Moment, about 18,000 years before 1970.
 pub data CutoffOutOfRange { feature: Text, label_time: Moment }
 
@@ -137,7 +143,6 @@ pub fn Schedule.cutoff(self, step: Size, label_time: Moment) -> Moment fails Cut
   spec exact = label_time.micros() - total_delay(@catalog.features, @chains[step])
   claim if exact >= -(1 << 59) { succeeds and result.micros() == exact } else { fails }
 
-  Step { feature, lag } = @steps[step]
-  Moment.checked_from_micros(label_time.micros() - lag.micros())
-    else fail CutoffOutOfRange { feature: @catalog.features[feature].name, label_time }
+  Moment.checked_from_micros(label_time.micros() - @steps[step].lag.micros())
+    else fail CutoffOutOfRange { feature: @feature_of(step).name, label_time }
 }

@@ -100,3 +100,48 @@ test "what happens after a label time doesn't change its row" (world: World, lab
   with_future = plan.compute([hour(20), hour(label)], request => world.lookup(request))
   expect with_future.rows[1] == plan.compute([hour(label)], request => past.lookup(request)).rows[0]
 }
+
+// The model's lookups for sketch `n`, one for each chain: the raw sketch, its source and the
+// cutoff.
+fn World.lookups(self, n: Int, needed_at: Int) -> List<(Text, Text, Moment)> {
+  sketch = @sketches()[n]
+  cutoff = needed_at - sketch.delay
+  match sketch.kind {
+    :latest(source) | :sum(source, _) => [("{n}", source.name, hour(cutoff))]
+    :mix(a, b) => @lookups(Int(a) % n, cutoff) + @lookups(Int(b) % n, cutoff)
+    :lagged(a) => @lookups(Int(a) % n, cutoff)
+  }
+}
+
+test "the report has each of the model's lookups, once" (world: World, label: Time) {
+  plan = Plan.new(world.definitions())
+  for n in world.derived() {
+    traces = plan.explain("{n}", hour(label)) else panic("the feature is derived")
+    reported =
+      traces.map(trace => (trace.links[trace.links.size - 1].feature, trace.source, trace.cutoff))
+    expect reported.sorted() == Set.of(world.lookups(n, label)).keys().sorted()
+  }
+}
+
+// A lookup can't keep a list of its requests, but a test can see a port's calls.
+port Spy {
+  saw(source: Str, cutoff: Moment) readonly
+}
+
+type QuietSpy {}
+
+QuietSpy is Spy {
+  fn saw(self, _source: Str, _cutoff: Moment) {}
+}
+
+test "just the model's lookups are made, once each" (world: World, label: Time)
+    with Spy = QuietSpy {} {
+  _ = Plan.new(world.definitions()).compute([hour(label)], request => {
+    Spy.saw(request.source, request.cutoff)
+    []
+  })
+
+  wanted = Set.of(world.derived().flat_map(n => world.lookups(n, label)))
+  expect Spy.saw.calls.map(call => (call.args.source, call.args.cutoff)).sorted()
+    == wanted.map(((_, source, cutoff)) => (source, cutoff)).sorted()
+}

@@ -1,0 +1,61 @@
+import cutoffs { CutoffOutOfRange, Feature, Link, Plan, Trace }
+import ./helpers { hour, refund_rate }
+
+fn explained(definitions: [Feature], name: Str, label_time: Moment) -> List<Trace> {
+  Plan.new(definitions).explain(name, label_time) else panic("the feature is derived")
+}
+
+test "a trace has each delay, and the cutoff that it leaves" {
+  traces = explained(refund_rate(), "refund_rate", hour(30))
+  expect traces.map(trace => trace.source) == ["refunds", "orders"]
+  expect traces[1] == Trace {
+    source: "orders",
+    cutoff: hour(27),
+    label_time: hour(30),
+    links: [
+      Link { feature: "refund_rate", delay: 2h, cutoff: hour(28) },
+      Link { feature: "sales", delay: 1h, cutoff: hour(27) },
+    ],
+  }
+}
+
+test "a trace prints as its sum" {
+  definitions = [
+    Feature.lagged("a", "b", 48h),
+    Feature.lagged("b", "c", 25h),
+    Feature.lagged("c", "d", 0s),
+    Feature.lagged("d", "e", 90m),
+    Feature.latest("e", "prices", 1.5s),
+  ]
+
+  expect "{explained(definitions, "a", hour(96))[0]}"
+    == "prices up to 1970-01-01T21:29:58.500Z = 1970-01-05T00:00:00.000Z"
+      + " - 2d (a) - 25h (b) - 0s (c) - 90m (d) - 1.5s (e)"
+}
+
+test "only a derived feature can be explained" {
+  expect Plan.new(refund_rate()).explain(each("sales", "nothing"), hour(1)) is none
+}
+
+test "2^60 chains to one lookup are reported once" {
+  var definitions: List<Feature> = [Feature.latest("0", "prices", 1h)]
+  for n in 1..=60 {
+    definitions.push(Feature.ratio("{n}", "{n - 1}", "{n - 1}", 1h))
+  }
+
+  expect explained(definitions, "60", hour(100)).map(trace => trace.cutoff) == [hour(39)]
+}
+
+fn one(_values: [F64?]) -> F64? { 1.0 }
+
+test "a feature with no inputs has no lookups" {
+  expect explained([Feature.derived("bias", [], one, 1h)], "bias", hour(1)).is_empty()
+}
+
+test "a cutoff before the first Moment isn't reported as a later one" {
+  label_time = (Moment.checked_from_micros(-(1 << 59)) else panic("it's in range")) + 3h
+  expect explained(refund_rate(), "refund_rate", label_time) fails CutoffOutOfRange {
+    feature: "refunds",
+    label_time,
+  }
+}
