@@ -5,8 +5,8 @@ pub module
 
 must be proved
 
-import ./src/catalog { Catalog }
-import ./src/chains { leads_to, total_delay }
+import ./src/catalog { Catalog, catalog_has_no_cycle }
+import ./src/chains { has_no_cycle, leads_to, total_delay }
 import ./src/features
 import ./src/lookups { call_lookup, read_raw }
 import ./src/report { is_true_to }
@@ -46,8 +46,10 @@ pub data Row { label_time: Moment, values: List<F64?> }
 // Checks the definitions, which may be in any order.
 pub fn Plan.new(definitions: [Feature]) -> Plan fails DefinitionError {
   claim if succeeds { identical(result.definitions(), definitions) }
+  claim if succeeds { has_no_cycle(definitions) }
 
   walked = Schedule.new(Catalog.new(definitions))
+  proof catalog_has_no_cycle(walked.catalog)
   var order = List<Size>.filled_by(walked.steps.size, step => step)
   order.sort_by_int(step => walked.catalog.ranks[walked.steps[step].feature])
   Plan { schedule: walked, order }

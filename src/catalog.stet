@@ -1,5 +1,6 @@
 // Checks a list of definitions, and resolves their inputs from names to positions in that list.
 import graph
+import ./chains { has_no_cycle, is_chain }
 import ./features { Feature }
 
 pub type DefinitionError =
@@ -140,4 +141,22 @@ fn edges_of(inputs: [List<Size>]) -> List<(Int, Int)> {
   }
 
   edges
+}
+
+pub proof fn catalog_has_no_cycle(catalog: Catalog) {
+  claim has_no_cycle(catalog.features)
+
+  prove every chain: List<Size> {
+    if is_chain(catalog.features, chain) and chain.size > 1 { chain[0] != chain[chain.size - 1] }
+  } by {
+    rank_falls(catalog, chain, chain.size - 1)
+  }
+}
+
+// Each link of a chain lowers the rank, so a chain can't come back to where it began.
+proof fn rank_falls(catalog: Catalog, chain: [Size], links: Int) {
+  require is_chain(catalog.features, chain), 0 <= links < chain.size
+  claim catalog.ranks[chain[links]] + links <= catalog.ranks[chain[0]]
+
+  if links > 0 { rank_falls(catalog, chain, links - 1) }
 }

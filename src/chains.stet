@@ -24,3 +24,10 @@ pub spec fn total_delay(features: [Feature], chain: [Size]) -> Int {
     0
   })
 }
+
+// Whether no feature leads back to itself, by a chain of any length.
+pub spec fn has_no_cycle(features: [Feature]) -> Bool {
+  every chain: List<Size> {
+    if is_chain(features, chain) and chain.size > 1 { chain[0] != chain[chain.size - 1] }
+  }
+}

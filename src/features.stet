@@ -67,6 +67,8 @@ pub fn Feature.lagged(name: Str, input: Str, delay: Duration) -> Feature {
 
 // The names of the features that this one is computed from. A raw feature has none.
 pub fn Feature.inputs(self) -> [Text] {
+  claim if @rule is :derived(derived) { result == derived.inputs } else { result.is_empty() }
+
   match @rule {
     :raw(_) => []
     :derived(derived) => derived.inputs

@@ -16,7 +16,7 @@ pub data Request {
 
 // Whether a value with this time is among those that are asked for.
 pub fn Request.covers(self, at: Moment) -> Bool {
-  claim if result { at <= @cutoff }
+  claim result == not (at > @cutoff or (@after is some(start) and at <= start))
 
   at <= @cutoff and if @after is some(start) { at > start } else { true }
 }
