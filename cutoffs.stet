@@ -38,7 +38,10 @@ pub type Plan {
 }
 
 // `columns` names the derived features, in the order of their definitions.
-pub data Table { columns: List<Text>, rows: List<Row> }
+pub type Table { pub readonly columns: List<Text>, pub readonly rows: List<Row> }
+  claim every row in @rows { row.values.size == @columns.size }
+
+Table is Equal
 
 // There's a value for each column, which is none if it's missing.
 pub data Row { label_time: Moment, values: List<F64?> }
@@ -75,9 +78,6 @@ pub fn Plan.compute<E>(
   }
 
   claim if succeeds { result.rows.map(row => row.label_time) == label_times }
-  claim if succeeds {
-    every row in result.rows { row.values.size == result.columns.size }
-  }
 
   columns = @schedule.columns.map(position => @definitions()[position].name)
   var rows = List<Row>()
