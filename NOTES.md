@@ -13,3 +13,14 @@
 4. I get every derived feature at every label time, or else a failure, and never part of a table.
 5. The report shows the cutoffs that were really used, and a real chain for each.
 6. A lookup can't change my stored history or my definitions.
+
+## Other rules
+- Of a source's values with the same time, the one that's later in the lookup's answer counts as newer.
+- Values that are older than a window are ignored, so a lookup may return more of the past than it was asked for.
+- NaN and infinities aren't treated as missing. They pass through sums and ratios as floats do.
+- A rolling sum is rounded once, so it doesn't depend on the order of its values.
+- A derived feature with no inputs is allowed, and makes no lookups.
+- Every definition is checked, even a raw one that nothing uses. Only the first fault is reported.
+- A label time that's given twice gets two rows, and is looked up twice.
+- `explain` returns none for a raw feature or an unknown name, as `column` does.
+- There's no limit on the number of different cutoffs that a plan needs. Layers of features whose chains all have different totals can make it exponential.
