@@ -92,8 +92,6 @@ fn positions_by_name(features: [Feature]) -> Map<Text, Size> fails DefinitionErr
 
   var positions = Map<Text, Size>()
   for position, feature in features {
-    invariant is_index_of(positions, features[..position])
-
     if positions.has(feature.name) { fail :duplicate_name(feature.name) }
     positions[feature.name] = position
   }
@@ -119,7 +117,6 @@ fn rank(inputs: [List<Size>]) -> List<Size> fails graph.Cycle {
   order = uses.reverse_toposort()
   var ranks = List<Size>.filled(inputs.size, 0)
   for place, position in reverse order {
-    invariant ranks.size == inputs.size
     invariant every i in place..order.size {
       place <= ranks[order[i]] <= i and order[ranks[order[i]]] == order[i]
     }

@@ -99,7 +99,6 @@ fn paths_to_lookups(schedule: Schedule, start: Size) -> List<List<Size>> {
   var tried = Map<Size, Size>()
   while path.last() is some(step) {
     invariant is_path(schedule, start, path)
-    invariant every each in paths { is_path_to_lookup(schedule, start, each) }
 
     count = tried.get_or_insert(step, 0)
     if schedule.inputs[step].get(count) is some(input) {
@@ -135,6 +134,18 @@ fn trace_of(schedule: Schedule, path: [Size], label_time: Moment) -> Trace fails
     links.push(Link { feature: feature.name, delay: feature.delay, cutoff })
   }
 
+  // Each link follows from the one before, since its step is an input of that one's.
+  prove every i in 1..links.size { follows(schedule.catalog.features, links[i - 1], links[i]) } by {
+    input_follows(schedule, path[i - 1], path[i])
+  }
+
   :raw(raw) = schedule.feature_of(path[path.size - 1]).rule else panic("a path ends at a lookup")
   Trace { source: raw.source, cutoff: links[links.size - 1].cutoff, label_time, links }
+}
+
+proof fn input_follows(schedule: Schedule, user: Size, input: Size) {
+  require user < schedule.steps.size, input < schedule.steps.size, schedule.inputs[user].has(input)
+  claim schedule.feature_of(user).inputs().has(schedule.feature_of(input).name)
+  claim schedule.steps[input].lag.micros()
+    == schedule.steps[user].lag.micros() + schedule.feature_of(input).delay.micros()
 }

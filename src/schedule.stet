@@ -82,8 +82,8 @@ pub fn Schedule.new(take catalog: Catalog) -> Schedule fails DefinitionError {
 
   var inputs = List<List<Size>>()
   while inputs.size < found.size {
+    // `found` is also the queue. Each step in it has a chain, and those that are done have inputs.
     invariant are_all_reached(catalog.features, found)
-    invariant begins_with_columns(catalog.features, found.keys(), columns)
     invariant inputs.size <= found.size
     invariant every i in 0..inputs.size {
       are_inputs_of(catalog, found.keys(), found.keys()[i], inputs[i])
