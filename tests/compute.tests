@@ -1,5 +1,5 @@
 import cutoffs { CutoffOutOfRange, Feature, FutureValue, Observation, Plan, Request }
-import ./helpers { clock, hour, refund_rate }
+import ./helpers { QuietSpy, Spy, clock, hour, refund_rate }
 
 fn shop(request: Request) -> List<Observation> {
   values: List<(Int, F64)> = if request.source == "orders" {
@@ -40,6 +40,15 @@ test "label times may be unsorted, repeated or far in the future" {
   expect table.column("late") == [8.0, -4.0, 8.0, 99_999_999.0]
 }
 
+test "a label time that's given twice is looked up twice" with Spy = QuietSpy {} {
+  _ = hour_late().compute([hour(9), hour(9)], request => {
+    Spy.saw(request.source, request.cutoff)
+    []
+  })
+
+  expect Spy.saw.calls.map(call => call.args.cutoff) == [hour(8), hour(8)]
+}
+
 fn never_called(_request: Request) -> List<Observation> { panic("nothing should be fetched") }
 
 test "nothing is fetched without label times or derived features" {
@@ -47,6 +56,33 @@ test "nothing is fetched without label times or derived features" {
   expect table.columns == ["late"] and table.rows.is_empty()
   expect Plan.new([]).compute([hour(1)], never_called).rows[0].values.is_empty()
   expect Plan.new(refund_rate()[..2]).compute([hour(1)], never_called).columns.is_empty()
+}
+
+fn input_count(values: [F64?]) -> F64? { F64(values.size) }
+
+test "a feature with no inputs has a value, and fetches nothing" {
+  plan = Plan.new([Feature.derived("bias", [], input_count, 1h)])
+  expect plan.compute([hour(1)], never_called).column("bias") == [0.0]
+}
+
+test "a column is found by its whole name, and an unknown one is none" {
+  plan = Plan.new([
+    Feature.latest("time", "clock", 0s),
+    Feature.lagged("late_2", "time", 2h),
+    Feature.lagged("late", "time", 1h),
+  ])
+
+  table = plan.compute([hour(9)], clock)
+  expect table.column("late") == [8.0] and table.column("late_2") == [7.0]
+  expect table.column(each("lat", "Late", "")) is none
+}
+
+test "a plan keeps its own copy of the definitions" {
+  var definitions = copy hour_late().definitions()
+  plan = Plan.new(definitions)
+  definitions[0].delay = 0s
+  expect plan.compute([hour(9)], clock).column("late") == [8.0]
+  expect Plan.new(definitions).compute([hour(9)], clock).column("late") == [9.0]
 }
 
 test "a cycle leaves no plan to compute, even beside sound features" {
@@ -77,4 +113,12 @@ test "a cutoff before the first Moment is refused, and not clamped" {
     feature: "time",
     label_time,
   }
+}
+
+test "a failure says which times were at fault" {
+  expect "{FutureValue { source: "orders", cutoff: hour(4), at: hour(5) }}"
+    == "the lookup of orders returned a value from 1970-01-01T05:00:00.000Z,"
+      + " after its cutoff of 1970-01-01T04:00:00.000Z"
+  expect "{CutoffOutOfRange { feature: "sales", label_time: hour(4) }}"
+    == "the cutoff of sales for 1970-01-01T04:00:00.000Z is too far in the past"
 }

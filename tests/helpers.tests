@@ -15,3 +15,14 @@ pub fn refund_rate() -> List<Feature> {
     Feature.ratio("refund_rate", "refunds", "sales", delay: 2h),
   ]
 }
+
+// A lookup can't keep a list of its requests, but a test can see a port's calls.
+pub port Spy {
+  saw(source: Str, cutoff: Moment) readonly
+}
+
+pub data QuietSpy {}
+
+pub QuietSpy is Spy {
+  fn saw(self, _source: Str, _cutoff: Moment) {}
+}

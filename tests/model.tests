@@ -1,6 +1,6 @@
 // Compares the package with a slow model that follows the spec's words, on generated definitions.
 import cutoffs { Feature, Observation, Plan, Request }
-import ./helpers { hour }
+import ./helpers { QuietSpy, Spy, hour }
 
 // The numbers are small so that chains meet, and values fall on cutoffs and on windows' edges.
 type Hours = Int where 0 <= it <= 3
@@ -121,17 +121,6 @@ test "the report has each of the model's lookups, once" (world: World, label: Ti
       traces.map(trace => (trace.links[trace.links.size - 1].feature, trace.source, trace.cutoff))
     expect reported.sorted() == Set.of(world.lookups(n, label)).keys().sorted()
   }
-}
-
-// A lookup can't keep a list of its requests, but a test can see a port's calls.
-port Spy {
-  saw(source: Str, cutoff: Moment) readonly
-}
-
-type QuietSpy {}
-
-QuietSpy is Spy {
-  fn saw(self, _source: Str, _cutoff: Moment) {}
 }
 
 test "just the model's lookups are made, once each" (world: World, label: Time)
