@@ -10,7 +10,7 @@ import ./src/chains { has_no_cycle, leads_to, total_delay }
 import ./src/features
 import ./src/lookups { call_lookup, read_raw }
 import ./src/report { is_true_to }
-import ./src/schedule { Schedule, derived_positions }
+import ./src/schedule { Schedule, derived_positions, is_inputs_first }
 
 pub type Feature = features.Feature
 pub type Rule = features.Rule
@@ -36,6 +36,7 @@ pub type Plan {
   // The numbers of the schedule's steps, with inputs before the steps that use them.
   order: List<Size>,
 }
+  claim is_inputs_first(@schedule, @order)
 
 // `columns` names the derived features, in the order of their definitions.
 pub type Table { pub readonly columns: List<Text>, pub readonly rows: List<Row> }
@@ -53,8 +54,7 @@ pub fn Plan.new(definitions: [Feature]) -> Plan fails DefinitionError {
 
   walked = Schedule.new(Catalog.new(definitions))
   proof catalog_has_no_cycle(walked.catalog)
-  var order = List<Size>.filled_by(walked.steps.size, step => step)
-  order.sort_by_int(step => walked.catalog.ranks[walked.steps[step].feature])
+  order = walked.inputs_first()
   Plan { schedule: walked, order }
 }
 

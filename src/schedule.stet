@@ -128,6 +128,36 @@ pub fn Schedule.feature_of(self, step: Size) -> read Feature {
   @catalog.features[@steps[step].feature]
 }
 
+// Whether `order` has as many places as steps, has every step, and has each after its inputs.
+pub spec fn is_inputs_first(schedule: Schedule, order: [Size]) -> Bool {
+  order.size == schedule.steps.size
+    and (every step in 0..schedule.steps.size { order.has(step) })
+    and every place, step in order {
+      step < schedule.steps.size
+        and every input in schedule.inputs[step] { order[..place].has(input) }
+    }
+}
+
+// Returns the numbers of the steps, in an order that they can be computed in.
+pub fn Schedule.inputs_first(self) -> List<Size> {
+  claim is_inputs_first(self, result)
+
+  var order = List<Size>.filled_by(@steps.size, step => step)
+  prove every step in 0..@steps.size { order[step] == step and order.has(step) }
+  order.sort_by_int(step => @catalog.ranks[@steps[step].feature])
+  prove every step in 0..@steps.size { order.has(step) }
+  prove every step in order { step < @steps.size }
+  prove every place, step in order {
+    every input in @inputs[step] { order[..place].has(input) }
+  } by {
+    prove input < @steps.size
+    prove @catalog.ranks[@steps[input].feature] < @catalog.ranks[@steps[step].feature]
+    if order.find(input) is some(at) { prove at < place }
+  }
+
+  order
+}
+
 // A feature's cutoff would be before the first Moment, about 18,000 years before 1970.
 pub data CutoffOutOfRange { feature: Text, label_time: Moment }
 
