@@ -38,7 +38,7 @@ pub type Catalog {
   // Each feature's place in an order that has inputs before the features that use them.
   pub readonly ranks: List<Size>,
 }
-  claim every feature in @features { feature.delay >= 0s }
+  claim every feature in @features { feature.delay >= 0s and not has_empty_window(feature) }
   claim every i in 0..@features.size {
     every j in 0..i { @features[i].name != @features[j].name }
   }
@@ -47,6 +47,10 @@ pub type Catalog {
     and every i, feature in @features { resolves(@features, feature.inputs(), @inputs[i]) }
 
   claim is_ranking(@ranks, @inputs)
+
+spec fn has_empty_window(feature: Feature) -> Bool {
+  feature.rule is :raw(raw) and raw.reading is :rolling(rolling) and rolling.window.micros() <= 0
+}
 
 spec fn is_ranking(ranks: [Size], inputs: [List<Size>]) -> Bool {
   ranks.size == inputs.size and every user in 0..inputs.size {

@@ -30,15 +30,76 @@ FutureValue is Shown {
   }
 }
 
+// Whether the request asks for just what a raw feature needs at its cutoff.
+pub spec fn asks_for(raw: Raw, request: Request) -> Bool {
+  request.source == raw.source and is_window_of(raw.reading, request)
+}
+
+spec fn is_window_of(reading: Reading, request: Request) -> Bool {
+  match reading {
+    :latest => request.is_latest_only and request.after is none
+    :rolling(rolling) => {
+      start = request.cutoff.micros() - rolling.window.micros()
+      not request.is_latest_only
+        and if request.after is some(after) { after.micros() == start } else { start < -(1 << 59) }
+    }
+  }
+}
+
+// Whether `value` is what a raw feature reads from a lookup's answer, which has nothing from after
+// the cutoff.
+pub spec fn is_read_from(
+  reading: Reading,
+  cutoff: Moment,
+  answer: [Observation],
+  value: F64?,
+) -> Bool {
+  (every observation in answer { observation.at <= cutoff }) and match reading {
+    :latest => is_newest(answer, value)
+    :rolling(rolling) => {
+      identical(value, rolling.summarize(values_by_time(in_window(answer, cutoff, rolling.window))))
+    }
+  }
+}
+
+spec fn in_window(answer: [Observation], cutoff: Moment, window: Duration) -> [Observation] {
+  answer.filter(each => cutoff.micros() - window.micros() < each.at.micros() <= cutoff.micros())
+}
+
+spec fn values_by_time(observations: [Observation]) -> [F64] {
+  observations.sorted_by(each => each.at).map(each => each.value)
+}
+
+spec fn is_newest(answer: [Observation], value: F64?) -> Bool {
+  if value is some(number) {
+    any i, chosen in answer {
+      identical(chosen.value, number)
+        and every j, other in answer { other.at < chosen.at or (other.at == chosen.at and j <= i) }
+    }
+  } else {
+    answer.is_empty()
+  }
+}
+
 // Returns a raw feature's value at a cutoff.
 pub fn read_raw<E>(
   raw: Raw,
   cutoff: Moment,
   lookup: readonly fn(Request) -> List<Observation> fails E,
 ) -> F64? fails E | FutureValue {
+  proved require if raw.reading is :rolling(rolling) { rolling.window > 0s }
   claim before call_lookup(request, _) { request.source == raw.source and request.cutoff == cutoff }
   claim before value_of(_, _, history) {
     every observation in history { observation.at <= cutoff }
+  }
+
+  claim before call_lookup(request, _) { asks_for(raw, request) }
+  claim if succeeds {
+    any call_lookup(request, _) returned answer {
+      request.cutoff == cutoff
+        and asks_for(raw, request)
+        and is_read_from(raw.reading, cutoff, answer, result)
+    }
   }
 
   request = request_for(raw, cutoff)
@@ -71,10 +132,33 @@ fn request_for(raw: Raw, cutoff: Moment) -> Request {
 // The history may be in any order, and go back further than was asked. Of values with the same
 // time, the one that's later in the list counts as newer.
 fn value_of(reading: Reading, request: Request, take history: List<Observation>) -> F64? {
+  proved require is_window_of(reading, request)
+  proved require every observation in history { observation.at <= request.cutoff }
+  claim is_read_from(reading, request.cutoff, history, result)
+
+  spec answer = history
   history.retain(observation => request.covers(observation.at))
-  history.sort_by(observation => observation.at)
-  match reading {
-    :latest => history.last()?.value
-    :rolling(rolling) => rolling.summarize(history.map(observation => observation.value))
+  prove if reading is :latest { identical(history, answer) }
+  prove if reading is :rolling(rolling) {
+    identical(history, in_window(answer, request.cutoff, rolling.window))
   }
+
+  match reading {
+    :latest => newest(history)
+    :rolling(rolling) => rolling.summarize(oldest_first(history))
+  }
+}
+
+fn newest(take history: List<Observation>) -> F64? {
+  claim is_newest(history, result)
+
+  history.sort_by(observation => observation.at)
+  history.last()?.value
+}
+
+fn oldest_first(take history: List<Observation>) -> List<F64> {
+  claim identical(result[..], values_by_time(history))
+
+  history.sort_by(observation => observation.at)
+  history.map(observation => observation.value)
 }
