@@ -11,6 +11,7 @@ import ./src/features
 import ./src/lookups { call_lookup, read_raw }
 import ./src/report { is_true_to }
 import ./src/schedule { Schedule, derived_positions, is_inputs_first }
+import ./src/values { are_right_values, is_right_row, is_right_value, values_at }
 
 pub type Feature = features.Feature
 pub type Rule = features.Rule
@@ -78,10 +79,18 @@ pub fn Plan.compute<E>(
   }
 
   claim if succeeds { result.rows.map(row => row.label_time) == label_times }
+  claim if succeeds {
+    every row in result.rows { is_right_row(@schedule, row.label_time, row.values) }
+  }
 
   columns = @schedule.columns.map(position => @definitions()[position].name)
   var rows = List<Row>()
-  for label_time in label_times { rows.push(@compute_row(label_time, lookup)) }
+  for label_time in label_times {
+    invariant every row in rows { is_right_row(@schedule, row.label_time, row.values) }
+
+    rows.push(@compute_row(label_time, lookup))
+  }
+
   Table { columns, rows }
 }
 
@@ -126,10 +135,28 @@ fn Plan.compute_row<E>(
     result.label_time == label_time and result.values.size == @schedule.columns.size
   }
 
+  claim if succeeds { is_right_row(@schedule, label_time, result.values) }
+
   var values = List<F64?>.filled(@schedule.steps.size, none)
-  for step in @order {
+  for place, step in @order {
+    invariant values.size == @schedule.steps.size
+    invariant every done in @order[..place] {
+      is_right_value(@schedule, label_time, values, done, values[done])
+    }
+
+    spec before = values
     values[step] = @compute_step(step, label_time, values, lookup)
+    prove every done in @order[..=place] {
+      identical(
+        values_at(values, @schedule.inputs[done]),
+        values_at(before, @schedule.inputs[done]),
+      )
+    } by {
+      prove not @schedule.inputs[done].has(step)
+    }
   }
+
+  prove are_right_values(@schedule, label_time, values)
 
   Row { label_time, values: values[..@schedule.columns.size] }
 }
@@ -146,6 +173,8 @@ fn Plan.compute_step<E>(
     step < @schedule.chains.size
       and is_request_of(@definitions(), @schedule.chains[step], label_time, request)
   }
+
+  claim if succeeds { is_right_value(@schedule, label_time, values, step, result) }
 
   match @schedule.feature_of(step).rule {
     :raw(raw) => read_raw(raw, @schedule.cutoff(step, label_time), lookup)

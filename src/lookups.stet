@@ -30,8 +30,17 @@ FutureValue is Shown {
   }
 }
 
+// Whether the lookup was asked for a raw feature at this cutoff, and `value` is from its answer.
+pub spec fn was_read(raw: Raw, cutoff: Int, value: F64?) -> Bool {
+  any call_lookup(request, _) returned answer {
+    request.cutoff.micros() == cutoff
+      and asks_for(raw, request)
+      and is_read_from(raw.reading, request.cutoff, answer, value)
+  }
+}
+
 // Whether the request asks for just what a raw feature needs at its cutoff.
-pub spec fn asks_for(raw: Raw, request: Request) -> Bool {
+spec fn asks_for(raw: Raw, request: Request) -> Bool {
   request.source == raw.source and is_window_of(raw.reading, request)
 }
 
@@ -48,12 +57,7 @@ spec fn is_window_of(reading: Reading, request: Request) -> Bool {
 
 // Whether `value` is what a raw feature reads from a lookup's answer, which has nothing from after
 // the cutoff.
-pub spec fn is_read_from(
-  reading: Reading,
-  cutoff: Moment,
-  answer: [Observation],
-  value: F64?,
-) -> Bool {
+spec fn is_read_from(reading: Reading, cutoff: Moment, answer: [Observation], value: F64?) -> Bool {
   (every observation in answer { observation.at <= cutoff }) and match reading {
     :latest => is_newest(answer, value)
     :rolling(rolling) => {
@@ -94,13 +98,7 @@ pub fn read_raw<E>(
   }
 
   claim before call_lookup(request, _) { asks_for(raw, request) }
-  claim if succeeds {
-    any call_lookup(request, _) returned answer {
-      request.cutoff == cutoff
-        and asks_for(raw, request)
-        and is_read_from(raw.reading, cutoff, answer, result)
-    }
-  }
+  claim if succeeds { was_read(raw, cutoff.micros(), result) }
 
   request = request_for(raw, cutoff)
   history = call_lookup(request, lookup)

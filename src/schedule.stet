@@ -128,10 +128,12 @@ pub fn Schedule.feature_of(self, step: Size) -> read Feature {
   @catalog.features[@steps[step].feature]
 }
 
-// Whether `order` has as many places as steps, has every step, and has each after its inputs.
+// Whether `order` has every step once, and has each after its inputs.
 pub spec fn is_inputs_first(schedule: Schedule, order: [Size]) -> Bool {
-  order.size == schedule.steps.size
-    and (every step in 0..schedule.steps.size { order.has(step) })
+  (every step in 0..schedule.steps.size { order.has(step) })
+    and (every j in 0..order.size {
+      every i in 0..j { order[i] != order[j] }
+    })
     and every place, step in order {
       step < schedule.steps.size
         and every input in schedule.inputs[step] { order[..place].has(input) }
