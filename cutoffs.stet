@@ -8,7 +8,7 @@ must be proved
 import ./src/catalog { Catalog, catalog_has_no_cycle }
 import ./src/chains { has_no_cycle, leads_to, total_delay }
 import ./src/features
-import ./src/lookups { call_lookup, read_raw }
+import ./src/lookups { call_lookup, has_lookup_gone_wrong, read_raw }
 import ./src/report { is_true_to }
 import ./src/schedule { Schedule, derived_positions, is_inputs_first }
 import ./src/values { are_right_values, is_right_row, is_right_value, values_at }
@@ -83,9 +83,15 @@ pub fn Plan.compute<E>(
     every row in result.rows { is_right_row(@schedule, row.label_time, row.values) }
   }
 
+  // There's a table unless the lookup is at fault or a cutoff is out of range, and never if so.
+  claim fails
+    == (has_lookup_gone_wrong() or any label_time in label_times { @is_too_early(label_time) })
+
   columns = @schedule.columns.map(position => @definitions()[position].name)
   var rows = List<Row>()
-  for label_time in label_times {
+  for done, label_time in label_times {
+    invariant not has_lookup_gone_wrong()
+    invariant every earlier in label_times[..done] { not @is_too_early(earlier) }
     invariant every row in rows { is_right_row(@schedule, row.label_time, row.values) }
 
     rows.push(@compute_row(label_time, lookup))
@@ -136,10 +142,13 @@ fn Plan.compute_row<E>(
   }
 
   claim if succeeds { is_right_row(@schedule, label_time, result.values) }
+  claim fails == (has_lookup_gone_wrong() or @is_too_early(label_time))
 
   var values = List<F64?>.filled(@schedule.steps.size, none)
   for place, step in @order {
     invariant values.size == @schedule.steps.size
+    invariant not has_lookup_gone_wrong()
+    invariant every done in @order[..place] { not @schedule.is_too_early(done, label_time) }
     invariant every done in @order[..place] {
       is_right_value(@schedule, label_time, values, done, values[done])
     }
@@ -175,11 +184,16 @@ fn Plan.compute_step<E>(
   }
 
   claim if succeeds { is_right_value(@schedule, label_time, values, step, result) }
+  claim fails == (has_lookup_gone_wrong() or @schedule.is_too_early(step, label_time))
 
   match @schedule.feature_of(step).rule {
     :raw(raw) => read_raw(raw, @schedule.cutoff(step, label_time), lookup)
     :derived(derived) => derived.formula(@schedule.inputs[step].map(input => values[input]))
   }
+}
+
+spec fn Plan.is_too_early(self, label_time: Moment) -> Bool {
+  any step in 0..@schedule.steps.size { @schedule.is_too_early(step, label_time) }
 }
 
 spec fn Plan.has_chain_for(self, request: Request, label_time: Moment) -> Bool {

@@ -39,6 +39,13 @@ pub spec fn was_read(raw: Raw, cutoff: Int, value: F64?) -> Bool {
   }
 }
 
+// Whether the lookup has failed, or has returned a value from after its cutoff.
+pub spec fn has_lookup_gone_wrong() -> Bool {
+  call_lookup failed _ or any call_lookup(request, _) returned answer {
+    any observation in answer { observation.at > request.cutoff }
+  }
+}
+
 // Whether the request asks for just what a raw feature needs at its cutoff.
 spec fn asks_for(raw: Raw, request: Request) -> Bool {
   request.source == raw.source and is_window_of(raw.reading, request)
@@ -99,6 +106,7 @@ pub fn read_raw<E>(
 
   claim before call_lookup(request, _) { asks_for(raw, request) }
   claim if succeeds { was_read(raw, cutoff.micros(), result) }
+  claim fails == has_lookup_gone_wrong()
 
   request = request_for(raw, cutoff)
   history = call_lookup(request, lookup)

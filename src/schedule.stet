@@ -169,6 +169,13 @@ CutoffOutOfRange is Shown {
   }
 }
 
+// Whether the step is a lookup whose cutoff would be before the first Moment.
+pub spec fn Schedule.is_too_early(self, step: Size, label_time: Moment) -> Bool {
+  step < @steps.size
+    and @feature_of(step).rule is :raw(_)
+    and label_time.micros() - @steps[step].lag.micros() < -(1 << 59)
+}
+
 // A plain - would clamp the result, which would make it too late.
 pub fn Schedule.cutoff(self, step: Size, label_time: Moment) -> Moment fails CutoffOutOfRange {
   require step < @steps.size
