@@ -6,11 +6,13 @@ pub module
 must be proved
 
 import ./src/catalog { Catalog, catalog_has_no_cycle }
-import ./src/chains { has_no_cycle, leads_to, total_delay }
+import ./src/chains { has_no_cycle, leads_to, leads_to_raw, total_delay }
 import ./src/features
 import ./src/lookups { call_lookup, has_lookup_gone_wrong, read_raw }
 import ./src/report { is_true_to }
-import ./src/schedule { Schedule, derived_positions, is_inputs_first }
+import ./src/schedule {
+  Schedule, derived_positions, is_inputs_first, is_reached_by, schedule_has_chain,
+}
 import ./src/values { are_right_values, is_right_row, is_right_value, values_at }
 
 pub type Feature = features.Feature
@@ -83,6 +85,11 @@ pub fn Plan.compute<E>(
     every row in result.rows { is_right_row(@schedule, row.label_time, row.values) }
   }
 
+  // No chain's lookup is left out.
+  claim if succeeds {
+    every label_time in label_times { @has_asked_for_all(label_time) }
+  }
+
   // There's a table unless the lookup is at fault or a cutoff is out of range, and never if so.
   claim fails
     == (has_lookup_gone_wrong() or any label_time in label_times { @is_too_early(label_time) })
@@ -91,7 +98,10 @@ pub fn Plan.compute<E>(
   var rows = List<Row>()
   for done, label_time in label_times {
     invariant not has_lookup_gone_wrong()
-    invariant every earlier in label_times[..done] { not @is_too_early(earlier) }
+    invariant every earlier in label_times[..done] {
+      not @is_too_early(earlier) and @has_asked_for_all(earlier)
+    }
+
     invariant every row in rows { is_right_row(@schedule, row.label_time, row.values) }
 
     rows.push(@compute_row(label_time, lookup))
@@ -142,6 +152,7 @@ fn Plan.compute_row<E>(
   }
 
   claim if succeeds { is_right_row(@schedule, label_time, result.values) }
+  claim if succeeds { @has_asked_for_all(label_time) }
   claim fails == (has_lookup_gone_wrong() or @is_too_early(label_time))
 
   var values = List<F64?>.filled(@schedule.steps.size, none)
@@ -166,6 +177,15 @@ fn Plan.compute_row<E>(
   }
 
   prove are_right_values(@schedule, label_time, values)
+  prove every chain: List<Size> {
+    if leads_to_raw(@definitions(), chain) { @has_asked_for(chain, label_time) }
+  } by {
+    schedule_has_chain(@schedule, chain)
+    if @schedule.steps.find_where(step => is_reached_by(@definitions(), step, chain))
+        is some(step) {
+      prove is_right_value(@schedule, label_time, values, step, values[step])
+    }
+  }
 
   Row { label_time, values: values[..@schedule.columns.size] }
 }
@@ -194,6 +214,18 @@ fn Plan.compute_step<E>(
 
 spec fn Plan.is_too_early(self, label_time: Moment) -> Bool {
   any step in 0..@schedule.steps.size { @schedule.is_too_early(step, label_time) }
+}
+
+spec fn Plan.has_asked_for_all(self, label_time: Moment) -> Bool {
+  every chain: List<Size> {
+    if leads_to_raw(@definitions(), chain) { @has_asked_for(chain, label_time) }
+  }
+}
+
+spec fn Plan.has_asked_for(self, chain: [Size], label_time: Moment) -> Bool {
+  any call_lookup(request, _) returned _ {
+    is_request_of(@definitions(), chain, label_time, request)
+  }
 }
 
 spec fn Plan.has_chain_for(self, request: Request, label_time: Moment) -> Bool {

@@ -16,6 +16,11 @@ pub spec fn leads_to(features: [Feature], chain: [Size], end: Int) -> Bool {
     and chain[chain.size - 1] == end
 }
 
+// Whether it's a chain from some derived feature down to a raw one.
+pub spec fn leads_to_raw(features: [Feature], chain: [Size]) -> Bool {
+  chain.last() is some(end) and leads_to(features, chain, end) and features[end].rule is :raw(_)
+}
+
 // The exact sum of the delays of every feature in the chain, both ends included, in microseconds.
 pub spec fn total_delay(features: [Feature], chain: [Size]) -> Int {
   chain.sum(position => if position < features.size {

@@ -1,7 +1,7 @@
 // Walks each derivation, to work out which values a row needs and how far before the label time.
 // None of that depends on the label time, so it's done once.
 import ./catalog { Catalog, DefinitionError }
-import ./chains { leads_to, total_delay }
+import ./chains { is_chain, leads_to, total_delay }
 import ./features { Feature }
 
 // A feature's value at the cutoff that's `lag` before the label time. Chains that reach a feature
@@ -184,4 +184,54 @@ pub fn Schedule.cutoff(self, step: Size, label_time: Moment) -> Moment fails Cut
 
   Moment.checked_from_micros(label_time.micros() - @steps[step].lag.micros())
     else fail CutoffOutOfRange { feature: @feature_of(step).name, label_time }
+}
+
+// Whether these steps include all of their own inputs.
+pub spec fn is_closed(schedule: Schedule, steps: [Int]) -> Bool {
+  every step in steps {
+    0 <= step < schedule.steps.size and every input in schedule.inputs[step] { steps.has(input) }
+  }
+}
+
+// The step that a chain ends at, if its first feature is that of the step `start`.
+pub spec fn step_at_end(schedule: Schedule, start: Int, chain: [Size]) -> Int {
+  if chain.size <= 1 { return start }
+  user = step_at_end(schedule, start, chain[..chain.size - 1])
+  if not (0 <= user < schedule.steps.size) { return start }
+  k = schedule.catalog.inputs[schedule.steps[user].feature].find(chain[chain.size - 1])
+    else return start
+  schedule.inputs[user][k]
+}
+
+// No chain is left out of a schedule. From a column on, each one ends at a step with its total
+// delay, and never leaves a closed set of steps.
+pub proof fn chain_has_step(schedule: Schedule, column: Size, among: [Int], chain: [Size]) {
+  require is_closed(schedule, among), among.has(column), column < schedule.columns.size
+  require is_chain(schedule.catalog.features, chain), chain[0] == schedule.columns[column]
+
+  spec step = step_at_end(schedule, column, chain)
+  claim among.has(step)
+    and 0 <= step < schedule.steps.size
+    and schedule.steps[step].feature == chain[chain.size - 1]
+    and schedule.steps[step].lag.micros() == total_delay(schedule.catalog.features, chain)
+
+  if chain.size > 1 {
+    chain_has_step(schedule, column, among, chain[..chain.size - 1])
+    prove schedule.catalog.inputs[chain[chain.size - 2]].has(chain[chain.size - 1])
+  }
+}
+
+pub proof fn schedule_has_chain(schedule: Schedule, chain: [Size]) {
+  require chain.size > 0, leads_to(schedule.catalog.features, chain, chain[chain.size - 1])
+  claim any step in schedule.steps { is_reached_by(schedule.catalog.features, step, chain) }
+
+  prove range_list(0, schedule.catalog.features.size)[chain[0]] == chain[0]
+  prove derived_positions(schedule.catalog.features).has(chain[0])
+  prove schedule.columns.has(chain[0])
+
+  all = range_list(0, schedule.steps.size)
+  prove every step in 0..schedule.steps.size { all[step] == step and all.has(step) }
+  if schedule.columns.find(chain[0]) is some(column) {
+    chain_has_step(schedule, column, all, chain)
+  }
 }
