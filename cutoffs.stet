@@ -9,7 +9,7 @@ import ./src/catalog { Catalog, catalog_has_no_cycle }
 import ./src/chains { has_no_cycle, leads_to, leads_to_raw, total_delay }
 import ./src/features
 import ./src/lookups { call_lookup, has_lookup_gone_wrong, read_raw }
-import ./src/report { is_true_to }
+import ./src/report { is_true_to, reports_every_chain }
 import ./src/schedule {
   Schedule, derived_positions, is_inputs_first, is_reached_by, schedule_has_chain,
 }
@@ -119,6 +119,16 @@ pub fn Plan.explain(self, name: Str, label_time: Moment) -> List<Trace>? fails C
   claim if succeeds and result is some(traces) {
     every trace in traces { is_true_to(@definitions(), name, label_time, trace) }
   }
+
+  claim if succeeds and result is some(traces) {
+    reports_every_chain(@definitions(), name, label_time, traces)
+  }
+
+  claim (succeeds and result is none)
+    == not any feature in @definitions() { feature.name == name and feature.rule is :derived(_) }
+
+  // It only fails at a label time that `compute` would fail at too.
+  claim if fails { @is_too_early(label_time) }
 
   column = try @schedule.columns.find_where(position => @definitions()[position].name == name)
   report.traces(@schedule, column, label_time)
