@@ -5,7 +5,7 @@ pub module
 
 must be proved
 
-import ./src/catalog { Catalog, catalog_has_no_cycle }
+import ./src/catalog { Catalog, catalog_has_no_cycle, has_fault }
 import ./src/chains { has_no_cycle, leads_to, leads_to_raw, total_delay }
 import ./src/features
 import ./src/lookups { call_lookup, has_lookup_gone_wrong, read_raw }
@@ -54,6 +54,7 @@ pub data Row { label_time: Moment, values: List<F64?> }
 pub fn Plan.new(definitions: [Feature]) -> Plan fails DefinitionError {
   claim if succeeds { identical(result.definitions(), definitions) }
   claim if succeeds { has_no_cycle(definitions) }
+  claim if fails error { has_fault(definitions, error) }
 
   walked = Schedule.new(Catalog.new(definitions))
   proof catalog_has_no_cycle(walked.catalog)

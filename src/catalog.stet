@@ -1,6 +1,6 @@
 // Checks a list of definitions, and resolves their inputs from names to positions in that list.
 import graph
-import ./chains { has_no_cycle, is_chain }
+import ./chains { has_no_cycle, is_chain, leads_to, total_delay }
 import ./features { Feature }
 
 pub type DefinitionError =
@@ -28,6 +28,38 @@ DefinitionError is Shown {
       }
     }
   }
+}
+
+// Whether the definitions really have the fault that an error names. This takes a cycle on trust,
+// since `graph` claims nothing about the one that it reports.
+pub spec fn has_fault(features: [Feature], error: DefinitionError) -> Bool {
+  match error {
+    :duplicate_name(name) => any j in 0..features.size {
+      features[j].name == name and any i in 0..j { features[i].name == name }
+    }
+    :negative_delay(name) => any feature in features { feature.name == name and feature.delay < 0s }
+    :empty_window(name) => any feature in features {
+      feature.name == name and has_empty_window(feature)
+    }
+    :unknown_input(unknown) => {
+      (any feature in features {
+        feature.name == unknown.feature and feature.inputs().has(unknown.input)
+      }) and every feature in features { feature.name != unknown.input }
+    }
+    :delays_too_long(name) => any chain: AnyChain { is_too_long(features, chain.positions, name) }
+    :cycle(_) => true
+  }
+}
+
+// An `any` over a plain List would leave out the chains that are too long for memory.
+spec data AnyChain { positions: List<Size> }
+
+// Whether the chain leads to the feature `name`, and its delays add up to more than any Duration.
+spec fn is_too_long(features: [Feature], chain: [Size], name: Str) -> Bool {
+  chain.last() is some(end)
+    and leads_to(features, chain, end)
+    and features[end].name == name
+    and total_delay(features, chain) > 1 << 60
 }
 
 // Definitions that passed every check. The three lists are indexed alike.
@@ -67,6 +99,7 @@ pub spec fn resolves(features: [Feature], names: [Text], positions: [Size]) -> B
 
 pub fn Catalog.new(features: [Feature]) -> Catalog fails DefinitionError {
   claim if succeeds { identical(result.features[..], features) }
+  claim if fails error { has_fault(features, error) }
 
   for feature in features { check_times(feature) }
   positions = positions_by_name(features)
@@ -93,6 +126,7 @@ spec fn is_index_of(positions: Map<Text, Size>, features: [Feature]) -> Bool {
 
 fn positions_by_name(features: [Feature]) -> Map<Text, Size> fails DefinitionError {
   claim if succeeds { is_index_of(result, features) }
+  claim if fails error { has_fault(features, error) }
 
   var positions = Map<Text, Size>()
   for position, feature in features {
@@ -151,6 +185,18 @@ pub proof fn catalog_has_no_cycle(catalog: Catalog) {
     if is_chain(catalog.features, chain) and chain.size > 1 { chain[0] != chain[chain.size - 1] }
   } by {
     rank_falls(catalog, chain, chain.size - 1)
+  }
+}
+
+pub proof fn long_chain_is_fault(features: [Feature], chain: [Size], end: Size) {
+  require leads_to(features, chain, end)
+  claim if total_delay(features, chain) > 1 << 60 {
+    has_fault(features, :delays_too_long(features[end].name))
+  }
+
+  spec witness = AnyChain { positions: chain }
+  prove if total_delay(features, chain) > 1 << 60 {
+    is_too_long(features, witness.positions, features[end].name)
   }
 }
 

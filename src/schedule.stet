@@ -1,6 +1,6 @@
 // Walks each derivation, to work out which values a row needs and how far before the label time.
 // None of that depends on the label time, so it's done once.
-import ./catalog { Catalog, DefinitionError }
+import ./catalog { Catalog, DefinitionError, has_fault, long_chain_is_fault }
 import ./chains { is_chain, leads_to, total_delay }
 import ./features { Feature }
 
@@ -65,6 +65,7 @@ spec fn are_all_reached(features: [Feature], found: Found) -> Bool {
 
 pub fn Schedule.new(take catalog: Catalog) -> Schedule fails DefinitionError {
   claim if succeeds { identical(result.catalog, old catalog) }
+  claim if fails error { has_fault(catalog.features, error) }
 
   var found = Found(), columns = List<Size>()
   for position, feature in catalog.features {
@@ -105,10 +106,13 @@ fn find_inputs(catalog: Catalog, edit found: Found, user: Size) -> List<Size>
     are_inputs_of(catalog, found.keys(), (old found).keys()[user], result)
   }
 
+  claim if fails error { has_fault(catalog.features, error) }
+
   step = found.key_at(user)
   spec chain = found.value_at(user)
   var inputs = List<Size>()
   for feature in catalog.inputs[step.feature] {
+    proof long_chain_is_fault(catalog.features, chain + [feature], feature)
     lag = add_delay(step.lag, catalog.features[feature])
     inputs.push(found.position_or_insert(Step { feature, lag }, proof_only(chain + [feature])))
   }
