@@ -137,6 +137,13 @@ pub fn Plan.explain(self, name: Str, label_time: Moment) -> List<Trace>? fails C
 
 // Returns a derived feature's value in each row, or none if there's no such column.
 pub fn Table.column(self, name: Str) -> List<F64?>? {
+  claim (result is none) == not @columns.any(each => each == name)
+  claim if result is some(values) {
+    any column, each in @columns {
+      each == name and identical(values[..], @rows.map(row => row.values[column]))
+    }
+  }
+
   column = try @columns.find_where(each => each == name)
   @rows.map(row => row.values[column])
 }

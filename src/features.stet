@@ -23,6 +23,9 @@ pub data Derived { inputs: List<Text>, formula: fn([F64?]) -> F64? }
 
 // The newest value of a source at the cutoff. It's missing if there's none by then.
 pub fn Feature.latest(name: Str, source: Str, delay: Duration) -> Feature {
+  claim result.name == name and result.delay == delay
+  claim result.rule is :raw(raw) and raw.source == source and raw.reading is :latest
+
   Feature { name, delay, rule: :raw(Raw { source, reading: :latest }) }
 }
 
@@ -35,12 +38,26 @@ pub fn Feature.rolling(
   take summarize: fn([F64]) -> F64?,
   delay: Duration,
 ) -> Feature {
+  claim result.name == name and result.delay == delay
+  claim result.rule is :raw(raw)
+    and raw.source == source
+    and identical(raw.reading, :rolling(Rolling { window, summarize }))
+
   reading = Reading.rolling(Rolling { window, summarize })
   Feature { name, delay, rule: :raw(Raw { source, reading }) }
 }
 
 // The sum of a source's values in the window that ends at the cutoff. It's 0 if there are none.
 pub fn Feature.rolling_sum(name: Str, source: Str, window: Duration, delay: Duration) -> Feature {
+  claim result.name == name and result.delay == delay
+  claim result.rule is :raw(raw)
+    and raw.source == source
+    and raw.reading is :rolling(rolling)
+    and rolling.window == window
+    and every values: List<F64> {
+      identical(rolling.summarize(values), some(math.exact_sum(values)))
+    }
+
   Feature.rolling(name, source, window, total, delay)
 }
 
@@ -51,17 +68,40 @@ pub fn Feature.derived(
   take formula: fn([F64?]) -> F64?,
   delay: Duration,
 ) -> Feature {
+  claim result.name == name and result.delay == delay
+  claim result.rule is :derived(derived)
+    and derived.inputs == inputs
+    and identical(derived.formula, formula)
+
   Feature { name, delay, rule: :derived(Derived { inputs, formula }) }
 }
 
 // One feature divided by another. It's missing if either is, or if the denominator is 0.
 pub fn Feature.ratio(name: Str, numerator: Str, denominator: Str, delay: Duration) -> Feature {
+  claim result.name == name and result.delay == delay
+  claim result.rule is :derived(derived)
+    and derived.inputs == [numerator, denominator]
+    and every sides: [F64?; 2] { is_quotient(sides[0], sides[1], derived.formula(sides)) }
+
   Feature.derived(name, [numerator, denominator], quotient, delay)
+}
+
+spec fn is_quotient(numerator: F64?, denominator: F64?, value: F64?) -> Bool {
+  if numerator is some(top) and denominator is some(bottom) and bottom != 0.0 {
+    identical(value, some(top / bottom))
+  } else {
+    value is none
+  }
 }
 
 // Another feature's value, as it was `delay` earlier. With a delay of 0s, this makes a column of a
 // raw feature.
 pub fn Feature.lagged(name: Str, input: Str, delay: Duration) -> Feature {
+  claim result.name == name and result.delay == delay
+  claim result.rule is :derived(derived)
+    and derived.inputs == [input]
+    and every value: F64? { identical(derived.formula([value]), value) }
+
   Feature.derived(name, [input], unchanged, delay)
 }
 
