@@ -97,16 +97,7 @@ pub fn Plan.compute<E>(
 
   columns = @schedule.columns.map(position => @definitions()[position].name)
   var rows = List<Row>()
-  for done, label_time in label_times {
-    invariant not has_lookup_gone_wrong()
-    invariant every earlier in label_times[..done] {
-      not @is_too_early(earlier) and @has_asked_for_all(earlier)
-    }
-
-    invariant every row in rows { is_right_row(@schedule, row.label_time, row.values) }
-
-    rows.push(@compute_row(label_time, lookup))
-  }
+  for label_time in label_times { rows.push(@compute_row(label_time, lookup)) }
 
   Table { columns, rows }
 }

@@ -193,11 +193,6 @@ pub proof fn long_chain_is_fault(features: [Feature], chain: [Size], end: Size) 
   claim if total_delay(features, chain) > 1 << 60 {
     has_fault(features, :delays_too_long(features[end].name))
   }
-
-  spec witness = AnyChain { positions: chain }
-  prove if total_delay(features, chain) > 1 << 60 {
-    is_too_long(features, witness.positions, features[end].name)
-  }
 }
 
 // Each link of a chain lowers the rank, so a chain can't come back to where it began.

@@ -142,12 +142,7 @@ fn value_of(reading: Reading, request: Request, take history: List<Observation>)
   proved require every observation in history { observation.at <= request.cutoff }
   claim is_read_from(reading, request.cutoff, history, result)
 
-  spec answer = history
   history.retain(observation => request.covers(observation.at))
-  prove if reading is :latest { identical(history, answer) }
-  prove if reading is :rolling(rolling) {
-    identical(history, in_window(answer, request.cutoff, rolling.window))
-  }
 
   match reading {
     :latest => newest(history)

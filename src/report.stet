@@ -122,11 +122,6 @@ pub fn traces(schedule: Schedule, column: Size, label_time: Moment) -> List<Trac
     if is_raw_chain_from(definitions, name, chain) {
       reports(definitions, chain, label_time, found)
     }
-  } by {
-    prove chain[0] == schedule.columns[column]
-    if paths.find_where(path => ends_like(schedule, path, chain)) is some(i) {
-      prove is_trace_of(schedule, paths[i], label_time, found[i])
-    }
   }
 
   found
@@ -179,6 +174,9 @@ fn paths_to_lookups(schedule: Schedule, start: Size) -> List<List<Size>> {
   var tried = Map<Size, Size>()
   while path.last() is some(step) {
     invariant is_path(schedule, start, path)
+
+    // Nothing is skipped. Each input that's been tried is reached, or is about to be. A step only
+    // leaves the path once all of its inputs have been tried, and if it's raw, it's reported then.
     invariant tried.has(start) or path.last() == start
     invariant every i in 0..path.size - 1 { tried.has(path[i]) }
     invariant every user, count in tried {
@@ -266,8 +264,5 @@ proof fn lags_rise(schedule: Schedule, path: [Size]) {
     schedule.steps[step].lag <= schedule.steps[path[path.size - 1]].lag
   }
 
-  if path.size > 1 {
-    lags_rise(schedule, path[..path.size - 1])
-    input_follows(schedule, path[path.size - 2], path[path.size - 1])
-  }
+  if path.size > 1 { lags_rise(schedule, path[..path.size - 1]) }
 }

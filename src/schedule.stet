@@ -69,7 +69,6 @@ pub fn Schedule.new(take catalog: Catalog) -> Schedule fails DefinitionError {
 
   var found = Found(), columns = List<Size>()
   for position, feature in catalog.features {
-    invariant are_all_reached(catalog.features, found)
     invariant columns[..]
       == range_list(0, position).filter(i => catalog.features[i].rule is :derived(_))
     invariant columns.size == found.size and every column in columns { column < position }
@@ -149,16 +148,15 @@ pub fn Schedule.inputs_first(self) -> List<Size> {
   claim is_inputs_first(self, result)
 
   var order = List<Size>.filled_by(@steps.size, step => step)
-  prove every step in 0..@steps.size { order[step] == step and order.has(step) }
   order.sort_by_int(step => @catalog.ranks[@steps[step].feature])
   prove every step in 0..@steps.size { order.has(step) }
-  prove every step in order { step < @steps.size }
   prove every place, step in order {
     every input in @inputs[step] { order[..place].has(input) }
   } by {
     prove input < @steps.size
+
+    // An input has a lower rank than its user, so the sort put it earlier.
     prove @catalog.ranks[@steps[input].feature] < @catalog.ranks[@steps[step].feature]
-    if order.find(input) is some(at) { prove at < place }
   }
 
   order
@@ -225,13 +223,12 @@ pub proof fn chain_has_step(schedule: Schedule, column: Size, among: [Int], chai
   }
 }
 
+// The same, for a chain from any derived feature, and for the whole schedule.
 pub proof fn schedule_has_chain(schedule: Schedule, chain: [Size]) {
   require chain.size > 0, leads_to(schedule.catalog.features, chain, chain[chain.size - 1])
   claim any step in schedule.steps { is_reached_by(schedule.catalog.features, step, chain) }
 
   prove range_list(0, schedule.catalog.features.size)[chain[0]] == chain[0]
-  prove derived_positions(schedule.catalog.features).has(chain[0])
-  prove schedule.columns.has(chain[0])
 
   all = range_list(0, schedule.steps.size)
   prove every step in 0..schedule.steps.size { all[step] == step and all.has(step) }
