@@ -62,7 +62,11 @@ pub fn Plan.new(definitions: [Feature]) -> Plan fails DefinitionError {
   Plan { schedule: walked, order }
 }
 
-pub fn Plan.definitions(self) -> [Feature] { @schedule.catalog.features }
+pub fn Plan.definitions(self) -> [Feature] {
+  claim identical(result, @schedule.catalog.features[..])
+
+  @schedule.catalog.features
+}
 
 // Computes every derived feature at every label time, with the rows in the order of `label_times`.
 //

@@ -127,6 +127,7 @@ fn add_delay(lag: Duration, feature: Feature) -> Duration fails DefinitionError 
 
 pub fn Schedule.feature_of(self, step: Size) -> read Feature {
   require step < @steps.size
+  claim identical(result, @catalog.features[@steps[step].feature])
 
   @catalog.features[@steps[step].feature]
 }
