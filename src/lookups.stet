@@ -98,7 +98,8 @@ pub fn read_raw<E>(
   cutoff: Moment,
   lookup: readonly fn(Request) -> List<Observation> fails E,
 ) -> F64? fails E | FutureValue {
-  proved require if raw.reading is :rolling(rolling) { rolling.window > 0s }
+  // A `proved require` on a pub function would have every importer prove this package again.
+  require if raw.reading is :rolling(rolling) { rolling.window > 0s }
   claim before call_lookup(request, _) { request.source == raw.source and request.cutoff == cutoff }
   claim before value_of(_, _, history) {
     every observation in history { observation.at <= cutoff }
