@@ -170,9 +170,6 @@ fn Plan.compute_row<E>(
 
   var values = List<F64?>.filled(@schedule.steps.size, none)
   for place, step in @order {
-    invariant values.size == @schedule.steps.size
-    invariant not has_lookup_gone_wrong()
-    invariant every done in @order[..place] { not @schedule.is_too_early(done, label_time) }
     invariant every done in @order[..place] {
       is_right_value(@schedule, label_time, values, done, values[done])
     }
@@ -194,10 +191,6 @@ fn Plan.compute_row<E>(
     if leads_to_raw(@definitions(), chain) { @has_asked_for(chain, label_time) }
   } by {
     schedule_has_chain(@schedule, chain)
-    if @schedule.steps.find_where(step => is_reached_by(@definitions(), step, chain))
-        is some(step) {
-      prove is_right_value(@schedule, label_time, values, step, values[step])
-    }
   }
 
   Row { label_time, values: values[..@schedule.columns.size] }

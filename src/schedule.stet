@@ -154,8 +154,6 @@ pub fn Schedule.inputs_first(self) -> List<Size> {
   prove every place, step in order {
     every input in @inputs[step] { order[..place].has(input) }
   } by {
-    prove input < @steps.size
-
     // An input has a lower rank than its user, so the sort put it earlier.
     prove @catalog.ranks[@steps[input].feature] < @catalog.ranks[@steps[step].feature]
   }
