@@ -123,6 +123,9 @@ pub fn call_lookup<E>(
   request: Request,
   lookup: readonly fn(Request) -> List<Observation> fails E,
 ) -> List<Observation> fails E {
+  // This only covers a lookup that uses no ports, since another may not give one answer twice.
+  claim if succeeds { identical(result, lookup(request)) }
+
   lookup(request)
 }
 

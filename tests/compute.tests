@@ -49,6 +49,27 @@ test "a label time that's given twice is looked up twice" with Spy = QuietSpy {}
   expect Spy.saw.calls.map(call => call.args.cutoff) == [hour(8), hour(8)]
 }
 
+test "a lookup gets the whole request, to the microsecond" (label: i32, delay: u32, window: u32) {
+  label_time = hour(0) + Int(label) * 1us
+  length = (Int(window) + 1) * 1us
+  plan = Plan.new([
+    Feature.latest("price", "prices", Int(delay) * 1us),
+    Feature.rolling_sum("sales", "orders", length, Int(delay) * 1us),
+    Feature.ratio("units", "sales", "price", 1us),
+  ])
+
+  cutoff = label_time - (Int(delay) + 1) * 1us
+  price = Request { source: "prices", cutoff, after: none, is_latest_only: true }
+  sales = Request { source: "orders", cutoff, after: cutoff - length, is_latest_only: false }
+  table = plan.compute([label_time], request => {
+    if request == price { return [Observation { at: cutoff, value: 2.0 }] }
+    if request == sales { return [Observation { at: cutoff, value: 6.0 }] }
+    panic("no other request should be made")
+  })
+
+  expect table.column("units") == [3.0]
+}
+
 fn never_called(_request: Request) -> List<Observation> { panic("nothing should be fetched") }
 
 test "nothing is fetched without label times or derived features" {

@@ -118,3 +118,8 @@ test "a summary gets every value, with ties in the lookup's order, and may be mi
   expect value_at_nine(summary, history) == 203_114.0
   expect value_at_nine(summary, []) is none
 }
+
+test "every value of a long answer is used" {
+  ones = List.filled_by(100_000, n => Observation { at: hour(9) - n * 1us, value: 1.0 })
+  expect value_at_nine(Feature.rolling_sum("sales", "orders", 1s, 0s), ones) == 100_000.0
+}
