@@ -39,3 +39,56 @@ test "a refusal names the feature, and says what's wrong" {
   expect refusal_of([Feature.rolling_sum("sales", "orders", 0s, 0s)])
     == "sales needs a window that's longer than 0s"
 }
+
+const feature_count = 12
+
+type Node = Int where 0 <= it < feature_count
+
+data Use { user: Node, input: Node }
+
+fn first_value(values: [F64?]) -> F64? { try values.first() }
+
+// Whether the uses lead from some feature back to itself, by Warshall's closure.
+fn has_cycle(uses: [Use]) -> Bool {
+  var leads_to = List.filled(feature_count, List.filled(feature_count, false))
+  for use in uses { leads_to[use.user][use.input] = true }
+  for via in 0..feature_count {
+    for from in 0..feature_count {
+      for to in 0..feature_count {
+        if leads_to[from][via] and leads_to[via][to] { leads_to[from][to] = true }
+      }
+    }
+  }
+
+  any node in 0..feature_count { leads_to[node][node] }
+}
+
+// Most random uses would have a cycle, so `sound` is turned to point one way, and only `extra` can
+// close one. `first` says where in the list the definitions begin.
+test "definitions are refused just if they have a cycle, and it's named" (
+  sound: List<Use>,
+  extra: Use?,
+  first: Node,
+) {
+  var uses = sound
+    .filter(use => use.user != use.input)
+    .map(use => Use { user: min(use.user, use.input), input: max(use.user, use.input) })
+  if extra is some(use) { uses.push(use) }
+  definitions = List.filled_by(feature_count, position => {
+    user = (first + position) % feature_count
+    inputs = uses.filter(use => use.user == user).map(use => "{use.input}")
+    Feature.derived("{user}", inputs, first_value, (user % 3) * 1h)
+  })
+
+  _ = Plan.new(definitions) catch error {
+    :cycle(names) = error else panic("only a cycle can be wrong here")
+    expect has_cycle(uses) and not names.is_empty() and Set.of(names).size == names.size
+    for i, name in names {
+      expect uses.any(use => "{use.user}" == name and "{use.input}" == names[(i + 1) % names.size])
+    }
+
+    return
+  }
+
+  expect not has_cycle(uses)
+}
