@@ -30,8 +30,7 @@ DefinitionError is Shown {
   }
 }
 
-// Whether the definitions really have the fault that an error names. This takes a cycle on trust,
-// since `graph` claims nothing about the one that it reports.
+// Whether the definitions really have the fault that an error names.
 pub spec fn has_fault(features: [Feature], error: DefinitionError) -> Bool {
   match error {
     :duplicate_name(name) => any j in 0..features.size {
@@ -47,7 +46,16 @@ pub spec fn has_fault(features: [Feature], error: DefinitionError) -> Bool {
       }) and every feature in features { feature.name != unknown.input }
     }
     :delays_too_long(name) => any chain: AnyChain { is_too_long(features, chain.positions, name) }
-    :cycle(_) => true
+    :cycle(names) => is_cycle(features, names)
+  }
+}
+
+// Whether each of these features uses the next, and the last uses the first.
+spec fn is_cycle(features: [Feature], names: [Text]) -> Bool {
+  names.size > 0 and every i, name in names {
+    any feature in features {
+      feature.name == name and feature.inputs().has(names[(i + 1) % names.size])
+    }
   }
 }
 
@@ -104,9 +112,7 @@ pub fn Catalog.new(features: [Feature]) -> Catalog fails DefinitionError {
   for feature in features { check_times(feature) }
   positions = positions_by_name(features)
   inputs = features.map(feature => resolve_inputs(feature, positions))
-  ranks = rank(inputs) catch cycle {
-    fail :cycle(cycle.nodes.map(position => features[position].name))
-  }
+  ranks = rank(inputs) catch cycle { fail :cycle(names_on(cycle, features)) }
 
   Catalog { features, inputs, ranks }
 }
@@ -163,6 +169,19 @@ fn rank(inputs: [List<Size>]) -> List<Size> fails graph.Cycle {
   }
 
   ranks
+}
+
+// `graph` claims nothing about the cycle that it reports, so this checks each link.
+fn names_on(cycle: graph.Cycle, features: [Feature]) -> List<Text> {
+  claim is_cycle(features, result)
+
+  names = cycle.nodes.map(position => features[position].name)
+  is_real = names.size > 0 and every i, position in cycle.nodes {
+    features[position].inputs().has(names[(i + 1) % names.size])
+  }
+
+  if not is_real { panic("`graph` only reports a real cycle") }
+  names
 }
 
 fn edges_of(inputs: [List<Size>]) -> List<(Int, Int)> {
