@@ -46,6 +46,24 @@ test "2^60 chains to one lookup are reported once" {
   expect explained(definitions, "60", hour(100)).map(trace => trace.cutoff) == [hour(39)]
 }
 
+test "of chains that share a lookup, the one through the earliest input is shown" {
+  definitions = [
+    Feature.latest("price", "prices", 1h),
+    Feature.lagged("short", "price", 2h),
+    Feature.lagged("middle", "price", 1h),
+    Feature.lagged("long", "middle", 1h),
+    Feature.ratio("a", "short", "long", 0s),
+    Feature.ratio("b", "long", "short", 0s),
+  ]
+
+  expect chains_of(definitions, "a") == [["a", "short", "price"]]
+  expect chains_of(definitions, "b") == [["b", "long", "middle", "price"]]
+}
+
+fn chains_of(definitions: [Feature], name: Str) -> List<List<Text>> {
+  explained(definitions, name, hour(9)).map(trace => trace.links.map(link => link.feature))
+}
+
 fn one(_values: [F64?]) -> F64? { 1.0 }
 
 test "a feature with no inputs has no lookups" {
