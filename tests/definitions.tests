@@ -22,6 +22,23 @@ test "of two faults of a kind, the first is reported" {
   expect refusal_of(unknown) == "b uses z, which isn't defined"
 }
 
+test "of faults of different kinds, the notes say which is reported" {
+  faults = [
+    Feature.lagged("top", "price", 1us),
+    Feature.latest("price", "prices", 1us * (1 << 60)),
+    Feature.lagged("echo", "echo", 0s),
+    Feature.lagged("lost", "nothing", 0s),
+    Feature.latest("price", "prices", 0s),
+    Feature.latest("early", "prices", -1h),
+  ]
+
+  expect Plan.new(faults) fails :negative_delay("early")
+  expect Plan.new(faults[..5]) fails :duplicate_name("price")
+  expect Plan.new(faults[..4]) fails :unknown_input(_)
+  expect Plan.new(faults[..3]) fails :cycle(["echo"])
+  expect Plan.new(faults[..2]) fails :delays_too_long("price")
+}
+
 test "names are compared exactly" {
   names = ["a", "A", "a ", ""]
   expect refusal_of(names.map(name => Feature.latest(name, "x", 0s))) == "accepted"
