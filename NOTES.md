@@ -1,24 +1,28 @@
 # Notes
 
 ## Open questions about the spec
-- **Which delays are "along the chain"?** All of them: the derived feature's that is being computed, the raw feature's at the far end, and each one between. Leaving out either end would give a later cutoff, so this is the reading that can't leak.
-- **Is a value stamped exactly at the cutoff allowed?** Yes, since the spec only rules out values from after it.
-- **What if a lookup returns a value from after its cutoff anyway?** The whole call fails. Dropping the value would hide a lookup that can't be trusted.
-- **Are raw features part of the output?** No. The spec asks for every derived feature, so a raw one is only fetched for those that use it.
-- **Must a lookup be able to query a database or a server?** It can't today. The compiler refuses `db.all` and a GET along with writes, which is what keeps rule 6. So history has to be in memory or in files. Allowing them would leave rule 6 to the caller's care.
-- **Should a plan's size be limited?** It isn't, since each different cutoff is a value that the spec asks for. But 45 definitions, in layers whose chains all have different totals, take over 1 GB, and each further layer doubles that. A chain of n lagged features takes n² / 2 steps a row, which is 1 ms for 365 and 40 ms for 1,000. A limit would refuse such definitions before they use up memory, and would also refuse some that work.
+- **May a program that takes a record apart need a `..`?** `Observation`, `Request` and `FutureValue` gained fields with defaults, so code that builds or reads them still compiles. But a pattern that lists every field, such as `Observation { at, value } = each`, needs `..` at its end, which Stet requires whenever a record gains a field.
+- **Should a late arrival be a failure type of its own?** It's a `FutureValue` whose `late` field has the two times. A third type would stop every program that lists or matches the failures of `compute` from compiling.
+- **Are whole numbers enough for record IDs?** An ID is an `Int`. A text would make every observation own memory, and so slow down the programs that have no IDs.
 
 ## Rules that must always hold
-1. Each lookup's cutoff is exactly my label time minus the delays along the chain that led to it.
+1. Each lookup's cutoff is exactly my label time minus the delays along the chain that led to it, including those at both ends.
 2. My model never learns from the future: no value from after a cutoff gets into a feature.
 3. A definition that refers to itself, directly or through others, is rejected before anything is fetched or computed.
 4. I get every derived feature at every label time, or else a failure, and never part of a table.
 5. The report shows the cutoffs that were really used, and a real chain for each.
 6. A lookup can't change my stored history or my definitions.
+7. Nothing that arrived after a lookup's known-by time affects its value. That time is its cutoff plus its raw feature's own delay. So adding records, corrections or withdrawals that arrived after a label time never changes that row.
+8. A record counts at most once in a value, as its newest version known by then, and not at all if that is a withdrawal. Observations with the same source, time and ID are versions of one record.
 
 ## Other rules
-- Of a source's values with the same time, the one that's later in the lookup's answer counts as newer.
+- Of a source's observations with the same time, the later arrival is newer, and one with no arrival time is older than any that has one. If they still tie, the one that's later in the lookup's answer is newer.
+- A corrected record takes its place in that order from the version that counts.
+- A value at the cutoff counts, and so does one that arrived at the known-by time.
 - Values that are older than a window are ignored, so a lookup may return more of the past than it was asked for.
+- An answer fails the call if any observation in it is from after the cutoff or arrived after the known-by time, even a withdrawal or one that's older than the window. The failure names the answer's first from after the cutoff, or else its first late arrival.
+- A withdrawal's `value` is never used, and making a withdrawal with no ID panics.
+- A `Request` that a program builds without a known-by time accepts every arrival.
 - NaN and infinities aren't treated as missing. They pass through sums and ratios as floats do.
 - A rolling sum is rounded once, so it doesn't depend on the order of its values.
 - A derived feature with no inputs is allowed, and makes no lookups.
