@@ -1,8 +1,7 @@
 # Notes
 
 ## Open questions about the spec
-- **May a program that takes a record apart need a `..`?** `Observation`, `Request` and `FutureValue` gained fields with defaults, so code that builds or reads them still compiles. But a pattern that lists every field, such as `Observation { at, value } = each`, needs `..` at its end, which Stet requires whenever a record gains a field.
-- **Should a late arrival be a failure type of its own?** It's a `FutureValue` whose `late` field has the two times. A third type would stop every program that lists or matches the failures of `compute` from compiling.
+- **Must every existing program compile unchanged?** Those that build or read the package's records, or pass its failures on, do. Two kinds need an edit, which the compiler points out. One that lists or matches every failure of `compute` has to add `LateArrival`. A pattern that names every field of an `Observation` or a `Request` needs `..` at its end. Putting late arrivals inside `FutureValue` would spare the first kind, but would break every pattern that names that failure's fields.
 - **Are whole numbers enough for record IDs?** An ID is an `Int`. A text would make every observation own memory, and so slow down the programs that have no IDs.
 
 ## Rules that must always hold

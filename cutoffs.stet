@@ -9,6 +9,7 @@ import ./src/catalog { Catalog, catalog_has_no_cycle, has_fault }
 import ./src/chains { has_no_cycle, leads_to, leads_to_raw, total_delay }
 import ./src/features
 import ./src/lookups { call_lookup, has_lookup_gone_wrong, read_raw }
+import ./src/observations
 import ./src/report { is_true_to, reports_every_chain }
 import ./src/schedule {
   Schedule, derived_positions, is_inputs_first, is_reached_by, schedule_has_chain,
@@ -23,7 +24,7 @@ pub type Rolling = features.Rolling
 pub type Derived = features.Derived
 
 pub type Request = lookups.Request
-pub type Observation = lookups.Observation
+pub type Observation = observations.Observation
 
 pub type Trace = report.Trace
 pub type Link = report.Link
@@ -31,6 +32,7 @@ pub type Link = report.Link
 pub type DefinitionError = catalog.DefinitionError
 pub type UnknownInput = catalog.UnknownInput
 pub type FutureValue = lookups.FutureValue
+pub type LateArrival = lookups.LateArrival
 pub type CutoffOutOfRange = schedule.CutoffOutOfRange
 
 // Checked definitions, ready to be computed at any label times. It has its own copy of them.
@@ -70,13 +72,14 @@ pub fn Plan.definitions(self) -> [Feature] {
 
 // Computes every derived feature at every label time, with the rows in the order of `label_times`.
 //
-// `lookup` returns the observations that a request covers, in any order. Older ones are ignored,
-// but one from after the cutoff fails the whole call, as does a failure of the lookup's own.
+// `lookup` returns the observations that a request includes, in any order. Older ones are ignored,
+// but one that's from after the cutoff or arrived after the known-by time fails the whole call, as
+// does a failure of the lookup's own.
 pub fn Plan.compute<E>(
   self,
   label_times: [Moment],
   lookup: readonly fn(Request) -> List<Observation> fails E,
-) -> Table fails E | FutureValue | CutoffOutOfRange {
+) -> Table fails E | FutureValue | LateArrival | CutoffOutOfRange {
   claim before call_lookup(request, _) {
     any label_time in label_times { @has_chain_for(request, label_time) }
   }
@@ -147,7 +150,7 @@ fn Plan.compute_row<E>(
   self,
   label_time: Moment,
   lookup: readonly fn(Request) -> List<Observation> fails E,
-) -> Row fails E | FutureValue | CutoffOutOfRange {
+) -> Row fails E | FutureValue | LateArrival | CutoffOutOfRange {
   claim before call_lookup(request, _) { @has_chain_for(request, label_time) }
 
   // Nothing is asked for that wouldn't have been available yet at this row's label time.
@@ -159,6 +162,9 @@ fn Plan.compute_row<E>(
         and request.cutoff <= label_time
     }
   }
+
+  // Nor is anything that arrived after it.
+  claim before call_lookup(request, _) { request.known_by <= label_time }
 
   claim if succeeds {
     result.label_time == label_time and result.values.size == @schedule.columns.size
@@ -203,7 +209,7 @@ fn Plan.compute_step<E>(
   label_time: Moment,
   values: [F64?],
   lookup: readonly fn(Request) -> List<Observation> fails E,
-) -> F64? fails E | FutureValue | CutoffOutOfRange {
+) -> F64? fails E | FutureValue | LateArrival | CutoffOutOfRange {
   claim before call_lookup(request, _) {
     step < @schedule.chains.size
       and is_request_of(@definitions(), @schedule.chains[step], label_time, request)
@@ -212,8 +218,12 @@ fn Plan.compute_step<E>(
   claim if succeeds { is_right_value(@schedule, label_time, values, step, result) }
   claim fails == (has_lookup_gone_wrong() or @schedule.is_too_early(step, label_time))
 
-  match @schedule.feature_of(step).rule {
-    :raw(raw) => read_raw(raw, @schedule.cutoff(step, label_time), lookup)
+  feature = @schedule.feature_of(step)
+  match feature.rule {
+    :raw(raw) => {
+      cutoff = @schedule.cutoff(step, label_time)
+      read_raw(raw, cutoff, cutoff + feature.delay, lookup)
+    }
     :derived(derived) => derived.formula(@schedule.inputs[step].map(input => values[input]))
   }
 }
@@ -239,7 +249,8 @@ spec fn Plan.has_chain_for(self, request: Request, label_time: Moment) -> Bool {
 }
 
 // Whether the chain goes from a derived feature to a raw one with the request's source, and the
-// request's cutoff is exactly the label time minus the chain's delays.
+// request's cutoff is exactly the label time minus the chain's delays. Its known-by time leaves out
+// the raw feature's.
 spec fn is_request_of(
   definitions: [Feature],
   chain: [Size],
@@ -251,4 +262,5 @@ spec fn is_request_of(
     and definitions[end].rule is :raw(raw)
     and request.source == raw.source
     and request.cutoff.micros() == label_time.micros() - total_delay(definitions, chain)
+    and request.known_by.micros() == request.cutoff.micros() + definitions[end].delay.micros()
 }

@@ -1,10 +1,11 @@
 // Asks the caller's lookup for a source's history, and turns the answer into a raw feature's value.
 import ./features { Raw, Reading }
+import ./observations { Observation, is_newer_at }
 
-// A raw value, and the time that it's about. Its feature's delay says how much later it's known.
-pub data Observation { at: Moment, value: F64 }
+const last_moment = Moment.checked_from_micros(1 << 59) else panic("it's in range")
 
-// What a lookup is asked for: the values of `source` up to and including `cutoff`.
+// What a lookup is asked for: the observations of `source` up to and including `cutoff`, as they
+// were known at `known_by`.
 pub data Request {
   source: Str,
   cutoff: Moment,
@@ -12,6 +13,9 @@ pub data Request {
   after: Moment?,
   // If this is true, only the newest value is needed.
   is_latest_only: Bool,
+  // Nothing may be returned that arrived later than this. The package always sets it, and the
+  // default is for programs that build a request of their own.
+  known_by: Moment = last_moment,
 }
 
 // Whether a value with this time is among those that are asked for.
@@ -19,6 +23,13 @@ pub fn Request.covers(self, at: Moment) -> Bool {
   claim result == not (at > @cutoff or (@after is some(start) and at <= start))
 
   at <= @cutoff and if @after is some(start) { at > start } else { true }
+}
+
+// Whether the observation is among those that are asked for, by both its time and its arrival.
+pub fn Request.includes(self, observation: Observation) -> Bool {
+  claim result == (@covers(observation.at) and not is_late(observation, @known_by))
+
+  @covers(observation.at) and observation.arrival_after(@known_by) is none
 }
 
 // A lookup returned a value from after its cutoff.
@@ -30,20 +41,42 @@ FutureValue is Shown {
   }
 }
 
-// Whether the lookup was asked for a raw feature at this cutoff, and `value` is from its answer.
-pub spec fn was_read(raw: Raw, cutoff: Int, value: F64?) -> Bool {
+// A lookup returned an observation that arrived after its known-by time.
+pub data LateArrival { source: Text, known_by: Moment, arrived_at: Moment }
+
+LateArrival is Shown {
+  fn text(self) -> Text {
+    "the lookup of {@source} returned an observation that arrived at {@arrived_at},"
+      + " after its known-by time of {@known_by}"
+  }
+}
+
+// Whether the lookup was asked for a raw feature at these times, and `value` is from its answer.
+pub spec fn was_read(raw: Raw, cutoff: Int, known_by: Int, value: F64?) -> Bool {
   any call_lookup(request, _) returned answer {
     request.cutoff.micros() == cutoff
+      and request.known_by.micros() == known_by
       and asks_for(raw, request)
+      and was_all_known(request, answer)
       and is_read_from(raw.reading, request.cutoff, answer, value)
   }
 }
 
-// Whether the lookup has failed, or has returned a value from after its cutoff.
+// Whether the lookup has failed, or has returned something that wasn't known yet.
 pub spec fn has_lookup_gone_wrong() -> Bool {
-  call_lookup failed _ or any call_lookup(request, _) returned answer {
-    any observation in answer { observation.at > request.cutoff }
+  call_lookup failed _
+    or any call_lookup(request, _) returned answer { not was_all_known(request, answer) }
+}
+
+// Whether nothing in the answer is from after the cutoff, or arrived after the known-by time.
+spec fn was_all_known(request: Request, answer: [Observation]) -> Bool {
+  every observation in answer {
+    observation.at <= request.cutoff and not is_late(observation, request.known_by)
   }
+}
+
+spec fn is_late(observation: Observation, known_by: Moment) -> Bool {
+  observation.arrived_at is some(arrival) and arrival > known_by
 }
 
 // Whether the request asks for just what a raw feature needs at its cutoff.
@@ -78,44 +111,72 @@ spec fn in_window(answer: [Observation], cutoff: Moment, window: Duration) -> [O
 }
 
 spec fn values_by_time(observations: [Observation]) -> [F64] {
-  observations.sorted_by(each => each.at).map(each => each.value)
+  observations.sorted_by(each => each.order_key()).map(each => each.value)
 }
 
 spec fn is_newest(answer: [Observation], value: F64?) -> Bool {
   if value is some(number) {
     any i, chosen in answer {
       identical(chosen.value, number)
-        and every j, other in answer { other.at < chosen.at or (other.at == chosen.at and j <= i) }
+        and every j in 0..answer.size { j == i or is_newer_at(answer, i, j) }
     }
   } else {
     answer.is_empty()
   }
 }
 
-// Returns a raw feature's value at a cutoff.
+// Returns a raw feature's value at a cutoff, as it was known at `known_by`.
 pub fn read_raw<E>(
   raw: Raw,
   cutoff: Moment,
+  known_by: Moment,
   lookup: readonly fn(Request) -> List<Observation> fails E,
-) -> F64? fails E | FutureValue {
+) -> F64? fails E | FutureValue | LateArrival {
   // A `proved require` on a pub function would have every importer prove this package again.
   require if raw.reading is :rolling(rolling) { rolling.window > 0s }
-  claim before call_lookup(request, _) { request.source == raw.source and request.cutoff == cutoff }
+  claim before call_lookup(request, _) {
+    request.source == raw.source and request.cutoff == cutoff and request.known_by == known_by
+  }
+
   claim before value_of(_, _, history) {
-    every observation in history { observation.at <= cutoff }
+    every observation in history {
+      observation.at <= cutoff and not is_late(observation, known_by)
+    }
   }
 
   claim before call_lookup(request, _) { asks_for(raw, request) }
-  claim if succeeds { was_read(raw, cutoff.micros(), result) }
+  claim if succeeds { was_read(raw, cutoff.micros(), known_by.micros(), result) }
   claim fails == has_lookup_gone_wrong()
 
-  request = request_for(raw, cutoff)
+  request = request_for(raw, cutoff, known_by)
   history = call_lookup(request, lookup)
-  if history.first_where(observation => observation.at > cutoff) is some(late) {
-    fail FutureValue { source: raw.source, cutoff, at: late.at }
+  check_answer(request, history)
+  value_of(raw.reading, request, history)
+}
+
+// Refuses an answer that holds anything which wasn't known yet.
+fn check_answer(request: Request, answer: [Observation]) fails FutureValue | LateArrival {
+  claim succeeds == was_all_known(request, answer)
+
+  // A late arrival is only reported if it's real, and nothing is from after the cutoff.
+  claim if fails LateArrival(late) {
+    late.source == request.source
+      and late.known_by == request.known_by
+      and late.arrived_at > request.known_by
+      and (any each in answer { each.arrived_at == late.arrived_at })
+      and every each in answer { each.at <= request.cutoff }
   }
 
-  value_of(raw.reading, request, history)
+  Request { source, cutoff, known_by, .. } = request
+  if answer.first_where(observation => observation.at > cutoff) is some(future) {
+    fail FutureValue { source, cutoff, at: future.at }
+  }
+
+  for observation in answer {
+    if observation.arrival_after(known_by) is some(arrived_at) {
+      fail LateArrival { source, known_by, arrived_at }
+    }
+  }
 }
 
 // A claim can't name a parameter's calls, so every call of the lookup goes through here.
@@ -129,18 +190,17 @@ pub fn call_lookup<E>(
   lookup(request)
 }
 
-fn request_for(raw: Raw, cutoff: Moment) -> Request {
+fn request_for(raw: Raw, cutoff: Moment, known_by: Moment) -> Request {
   after = match raw.reading {
     :latest => none
     // This is none if the window begins before the first Moment, and so takes in all of history.
     :rolling(rolling) => Moment.checked_from_micros(cutoff.micros() - rolling.window.micros())
   }
 
-  Request { source: raw.source, cutoff, after, is_latest_only: raw.reading is :latest }
+  Request { source: raw.source, cutoff, after, is_latest_only: raw.reading is :latest, known_by }
 }
 
-// The history may be in any order, and go back further than was asked. Of values with the same
-// time, the one that's later in the list counts as newer.
+// The history may be in any order, and go back further than was asked.
 fn value_of(reading: Reading, request: Request, take history: List<Observation>) -> F64? {
   proved require is_window_of(reading, request)
   proved require every observation in history { observation.at <= request.cutoff }
@@ -157,13 +217,13 @@ fn value_of(reading: Reading, request: Request, take history: List<Observation>)
 fn newest(take history: List<Observation>) -> F64? {
   claim is_newest(history, result)
 
-  history.sort_by(observation => observation.at)
+  history.sort_by(observation => observation.order_key())
   history.last()?.value
 }
 
 fn oldest_first(take history: List<Observation>) -> List<F64> {
   claim identical(result[..], values_by_time(history))
 
-  history.sort_by(observation => observation.at)
+  history.sort_by(observation => observation.order_key())
   history.map(observation => observation.value)
 }

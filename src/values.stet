@@ -20,8 +20,8 @@ pub spec fn are_right_values(schedule: Schedule, label_time: Moment, values: [F6
   }
 }
 
-// A raw step's value was read from the answer to a lookup at its cutoff. A derived step's is what
-// its formula gives for the values of its inputs' steps, in order.
+// A raw step's value was read from the answer to a lookup at its cutoff and known-by time. A
+// derived step's is what its formula gives for the values of its inputs' steps, in order.
 pub spec fn is_right_value(
   schedule: Schedule,
   label_time: Moment,
@@ -30,7 +30,10 @@ pub spec fn is_right_value(
   value: F64?,
 ) -> Bool {
   step < schedule.steps.size and match schedule.feature_of(step).rule {
-    :raw(raw) => was_read(raw, label_time.micros() - schedule.steps[step].lag.micros(), value)
+    :raw(raw) => {
+      cutoff = label_time.micros() - schedule.steps[step].lag.micros()
+      was_read(raw, cutoff, cutoff + schedule.feature_of(step).delay.micros(), value)
+    }
     :derived(derived) => identical(value, derived.formula(values_at(values, schedule.inputs[step])))
   }
 }

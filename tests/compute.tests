@@ -59,8 +59,16 @@ test "a lookup gets the whole request, to the microsecond" (label: i32, delay: u
   ])
 
   cutoff = label_time - (Int(delay) + 1) * 1us
-  price = Request { source: "prices", cutoff, after: none, is_latest_only: true }
-  sales = Request { source: "orders", cutoff, after: cutoff - length, is_latest_only: false }
+  known_by = label_time - 1us
+  price = Request { source: "prices", cutoff, after: none, is_latest_only: true, known_by }
+  sales = Request {
+    source: "orders",
+    cutoff,
+    after: cutoff - length,
+    is_latest_only: false,
+    known_by,
+  }
+
   table = plan.compute([label_time], request => {
     if request == price { return [Observation { at: cutoff, value: 2.0 }] }
     if request == sales { return [Observation { at: cutoff, value: 6.0 }] }

@@ -16,6 +16,13 @@ pub fn refund_rate() -> List<Feature> {
   ]
 }
 
+// The values as the digits of one number, so that their order shows. It's missing if there's none.
+pub fn digits(values: [F64]) -> F64? {
+  var number = try values.first()
+  for value in values[1..] { number = 10.0 * number + value }
+  number
+}
+
 // A lookup can't keep a list of its requests, but a test can see a port's calls.
 pub port Spy {
   saw(source: Str, cutoff: Moment) readonly

@@ -1,6 +1,6 @@
 // Checks the values that a caller gets from odd numbers and from times that are microseconds apart.
 import cutoffs { Feature, Observation, Plan }
-import ./helpers { hour }
+import ./helpers { digits, hour }
 
 const nan = 0.0 / 0.0
 const infinity = F64.infinity()
@@ -100,13 +100,6 @@ test "the latest value may be newer by a microsecond, or very old" {
   close = [Observation { at: hour(9), value: 1.0 }, Observation { at: hour(9) - 1us, value: 2.0 }]
   expect value_at_nine(price, close) == 1.0
   expect value_at_nine(price, [Observation { at: hour(-100_000_000), value: 3.0 }]) == 3.0
-}
-
-// The values as the digits of one number, so that their order shows. It's missing if there's none.
-fn digits(values: [F64]) -> F64? {
-  var number = try values.first()
-  for value in values[1..] { number = 10.0 * number + value }
-  number
 }
 
 test "a summary gets every value, with ties in the lookup's order, and may be missing" {

@@ -1,0 +1,39 @@
+// What a source's history is made of, and which of two observations is the newer.
+
+// A raw value, and the time that it's about.
+pub data Observation {
+  at: Moment,
+  value: F64,
+  // When it became known. If there's no time here, it's known once its feature's delay has passed.
+  arrived_at: Moment? = none,
+}
+
+// Returns the observation's arrival time, if it has one that's later than `known_by`.
+pub fn Observation.arrival_after(self, known_by: Moment) -> Moment? {
+  arrival = try @arrived_at
+  if arrival > known_by { arrival } else { none }
+}
+
+// Of two observations, the one with the greater key is newer. If they tie, it's the later one in
+// the lookup's answer.
+pub fn Observation.order_key(self) -> (Moment, Int) {
+  (@at, if @arrived_at is some(arrival) { arrival.micros() } else { Int.min_value() })
+}
+
+// Whether `a` is older than `b`, wherever they are in an answer.
+pub spec fn is_older(a: Observation, b: Observation) -> Bool {
+  if a.at != b.at { return a.at < b.at }
+  b.arrived_at is some(later) and if a.arrived_at is some(earlier) { earlier < later } else { true }
+}
+
+// Whether the observation at position `i` is newer than the one at `j`.
+pub spec fn is_newer_at(answer: [Observation], i: Int, j: Int) -> Bool {
+  0 <= i < answer.size
+    and 0 <= j < answer.size
+    and (is_older(answer[j], answer[i]) or (j < i and not is_older(answer[i], answer[j])))
+}
+
+// The claims sort by `order_key`, so this says what order that is.
+pub proof fn keys_are_in_order(a: Observation, b: Observation) {
+  claim (a.order_key() < b.order_key()) == is_older(a, b)
+}
