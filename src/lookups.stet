@@ -1,6 +1,6 @@
 // Asks the caller's lookup for a source's history, and turns the answer into a raw feature's value.
 import ./features { Raw, Reading }
-import ./observations { Observation, is_newer_at }
+import ./observations { Observation, counted, current_versions, is_newer_at }
 
 const last_moment = Moment.checked_from_micros(1 << 59) else panic("it's in range")
 
@@ -11,7 +11,8 @@ pub data Request {
   cutoff: Moment,
   // If there's a time here, only values that are later than it are needed.
   after: Moment?,
-  // If this is true, only the newest value is needed.
+  // If this is true, only the newest value is needed. That may be older than the newest
+  // observation, since records can be withdrawn.
   is_latest_only: Bool,
   // Nothing may be returned that arrived later than this. The package always sets it, and the
   // default is for programs that build a request of their own.
@@ -99,9 +100,10 @@ spec fn is_window_of(reading: Reading, request: Request) -> Bool {
 // the cutoff.
 spec fn is_read_from(reading: Reading, cutoff: Moment, answer: [Observation], value: F64?) -> Bool {
   (every observation in answer { observation.at <= cutoff }) and match reading {
-    :latest => is_newest(answer, value)
+    :latest => is_newest(counted(answer), value)
     :rolling(rolling) => {
-      identical(value, rolling.summarize(values_by_time(in_window(answer, cutoff, rolling.window))))
+      current = counted(in_window(answer, cutoff, rolling.window))
+      identical(value, rolling.summarize(values_by_time(current)))
     }
   }
 }
@@ -207,10 +209,11 @@ fn value_of(reading: Reading, request: Request, take history: List<Observation>)
   claim is_read_from(reading, request.cutoff, history, result)
 
   history.retain(observation => request.covers(observation.at))
+  current = current_versions(history)
 
   match reading {
-    :latest => newest(history)
-    :rolling(rolling) => rolling.summarize(oldest_first(history))
+    :latest => newest(current)
+    :rolling(rolling) => rolling.summarize(oldest_first(current))
   }
 }
 

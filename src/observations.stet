@@ -1,4 +1,4 @@
-// What a source's history is made of, and which of two observations is the newer.
+// What a source's history is made of, and which version of each record counts.
 
 // A raw value, and the time that it's about.
 pub data Observation {
@@ -6,6 +6,18 @@ pub data Observation {
   value: F64,
   // When it became known. If there's no time here, it's known once its feature's delay has passed.
   arrived_at: Moment? = none,
+  // Observations with the same source, time and ID are versions of one record.
+  id: Int? = none,
+  // If this is true, the observation cancels its record, and `value` isn't used.
+  is_withdrawal: Bool = false,
+} where id is not none or not is_withdrawal
+
+// Cancels the record that has this time and ID, until a newer version restores it.
+pub fn Observation.withdrawal(at: Moment, id: Int, arrived_at: Moment? = none) -> Observation {
+  claim result.is_withdrawal and result.at == at and result.id == id
+  claim result.arrived_at == arrived_at
+
+  Observation { at, value: 0.0, arrived_at, id, is_withdrawal: true }
 }
 
 // Returns the observation's arrival time, if it has one that's later than `known_by`.
@@ -36,4 +48,48 @@ pub spec fn is_newer_at(answer: [Observation], i: Int, j: Int) -> Bool {
 // The claims sort by `order_key`, so this says what order that is.
 pub proof fn keys_are_in_order(a: Observation, b: Observation) {
   claim (a.order_key() < b.order_key()) == is_older(a, b)
+}
+
+// The observations that count, in the answer's order.
+pub spec fn counted(answer: [Observation]) -> [Observation] {
+  range_list(0, answer.size).filter(i => counts(answer, i)).map(i => answer[i])
+}
+
+// Whether the observation at `i` has a value, and its record has no newer version.
+spec fn counts(answer: [Observation], i: Int) -> Bool {
+  0 <= i < answer.size and not answer[i].is_withdrawal and every j in 0..answer.size {
+    not (is_same_record(answer[j], answer[i]) and is_newer_at(answer, j, i))
+  }
+}
+
+spec fn is_same_record(a: Observation, b: Observation) -> Bool {
+  a.id is not none and a.id == b.id and a.at == b.at
+}
+
+// Leaves each record's newest version, unless that's a withdrawal, and whatever has no ID.
+pub fn current_versions(take answer: List<Observation>) -> List<Observation> {
+  claim identical(result[..], counted(answer))
+
+  if answer.all(observation => observation.id is none) { return answer }
+
+  newest = newest_versions(answer)
+  var current = List<Observation>()
+  for position, observation in answer {
+    is_replaced = observation.id is some(id) and newest[(observation.at, id)] != position
+    if not is_replaced and not observation.is_withdrawal { current.push(observation) }
+  }
+
+  current
+}
+
+// Returns the position of each record's newest version, by the record's time and ID.
+fn newest_versions(answer: [Observation]) -> Map<(Moment, Int), Size> {
+  var newest = Map<(Moment, Int), Size>()
+  for position, observation in answer {
+    id = observation.id else continue
+    edit best = newest.get_or_insert((observation.at, id), position)
+    if answer[best].order_key() <= observation.order_key() { best = position }
+  }
+
+  newest
 }
