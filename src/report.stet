@@ -11,10 +11,15 @@ pub data Trace { source: Text, cutoff: Moment, label_time: Moment, links: List<L
 // `cutoff` is where the chain stands once this feature's delay has been subtracted.
 pub data Link { feature: Text, delay: Duration, cutoff: Moment }
 
+// The lookup's known-by time, which is where the chain stood before its raw feature's delay.
+pub fn Trace.known_by(self) -> Moment {
+  if @links.size > 1 { @links[@links.size - 2].cutoff } else { @label_time }
+}
+
 Trace is Shown {
   fn text(self) -> Text {
     delays = @links.map(link => " - {in_largest_unit(link.delay)} ({link.feature})")
-    "{@source} up to {@cutoff} = {@label_time}{delays.join("")}"
+    "{@source} up to {@cutoff} = {@label_time}{delays.join("")}, known by {@known_by()}"
   }
 }
 
@@ -29,7 +34,7 @@ fn in_largest_unit(delay: Duration) -> Text {
 }
 
 // Whether the trace follows the definitions from the feature `name` to a raw one with its source,
-// and subtracts exactly each feature's delay on the way.
+// and subtracts exactly each feature's delay on the way. Its known-by time leaves out the last.
 pub spec fn is_true_to(
   definitions: [Feature],
   name: Str,
@@ -45,6 +50,7 @@ pub spec fn is_true_to(
     })
     and trace.links.last() is some(last)
     and trace.cutoff == last.cutoff
+    and trace.known_by().micros() == trace.cutoff.micros() + last.delay.micros()
     and any feature in definitions {
       last.shows(feature) and feature.rule is :raw(raw) and raw.source == trace.source
     }

@@ -42,7 +42,7 @@ test "label times may be unsorted, repeated or far in the future" {
 
 test "a label time that's given twice is looked up twice" with Spy = QuietSpy {} {
   _ = hour_late().compute([hour(9), hour(9)], request => {
-    Spy.saw(request.source, request.cutoff)
+    Spy.saw(request.source, request.cutoff, request.known_by)
     []
   })
 

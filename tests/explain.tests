@@ -30,7 +30,18 @@ test "a trace prints as its sum" {
 
   expect "{explained(definitions, "a", hour(96))[0]}"
     == "prices up to 1970-01-01T21:29:58.500Z = 1970-01-05T00:00:00.000Z"
-      + " - 2d (a) - 25h (b) - 0s (c) - 90m (d) - 1.5s (e)"
+      + " - 2d (a) - 25h (b) - 0s (c) - 90m (d) - 1.5s (e), known by 1970-01-01T21:30:00.000Z"
+}
+
+test "a trace ends with its known-by time" {
+  traces = explained(refund_rate(), "refund_rate", hour(30))
+  expect traces.map(trace => trace.known_by()) == [hour(28), hour(28)]
+  expect traces.map(trace => "{trace}") == [
+    "refunds up to 1970-01-01T22:00:00.000Z = 1970-01-02T06:00:00.000Z"
+      + " - 2h (refund_rate) - 6h (refunds), known by 1970-01-02T04:00:00.000Z",
+    "orders up to 1970-01-02T03:00:00.000Z = 1970-01-02T06:00:00.000Z"
+      + " - 2h (refund_rate) - 1h (sales), known by 1970-01-02T04:00:00.000Z",
+  ]
 }
 
 test "only a derived feature can be explained" {

@@ -25,11 +25,11 @@ pub fn digits(values: [F64]) -> F64? {
 
 // A lookup can't keep a list of its requests, but a test can see a port's calls.
 pub port Spy {
-  saw(source: Str, cutoff: Moment) readonly
+  saw(source: Str, cutoff: Moment, known_by: Moment) readonly
 }
 
 pub data QuietSpy {}
 
 pub QuietSpy is Spy {
-  fn saw(self, _source: Str, _cutoff: Moment) {}
+  fn saw(self, _source: Str, _cutoff: Moment, _known_by: Moment) {}
 }

@@ -101,13 +101,13 @@ test "what happens after a label time doesn't change its row" (world: World, lab
   expect with_future.rows[1] == plan.compute([hour(label)], request => past.lookup(request)).rows[0]
 }
 
-// The model's lookups for sketch `n`, one for each chain: the raw sketch, its source and the
-// cutoff.
-fn World.lookups(self, n: Int, needed_at: Int) -> List<(Text, Text, Moment)> {
+// The model's lookups for sketch `n`, one for each chain: the raw sketch, its source, the
+// cutoff and the known-by time.
+fn World.lookups(self, n: Int, needed_at: Int) -> List<(Text, Text, Moment, Moment)> {
   sketch = @sketches()[n]
   cutoff = needed_at - sketch.delay
   match sketch.kind {
-    :latest(source) | :sum(source, _) => [("{n}", source.name, hour(cutoff))]
+    :latest(source) | :sum(source, _) => [("{n}", source.name, hour(cutoff), hour(needed_at))]
     :mix(a, b) => @lookups(Int(a) % n, cutoff) + @lookups(Int(b) % n, cutoff)
     :lagged(a) => @lookups(Int(a) % n, cutoff)
   }
@@ -117,8 +117,10 @@ test "the report has each of the model's lookups, once" (world: World, label: Ti
   plan = Plan.new(world.definitions())
   for n in world.derived() {
     traces = plan.explain("{n}", hour(label)) else panic("the feature is derived")
-    reported =
-      traces.map(trace => (trace.links[trace.links.size - 1].feature, trace.source, trace.cutoff))
+    reported = traces.map(trace => {
+      (trace.links[trace.links.size - 1].feature, trace.source, trace.cutoff, trace.known_by())
+    })
+
     expect reported.sorted() == Set.of(world.lookups(n, label)).keys().sorted()
   }
 }
@@ -126,11 +128,13 @@ test "the report has each of the model's lookups, once" (world: World, label: Ti
 test "just the model's lookups are made, once each" (world: World, label: Time)
     with Spy = QuietSpy {} {
   _ = Plan.new(world.definitions()).compute([hour(label)], request => {
-    Spy.saw(request.source, request.cutoff)
+    Spy.saw(request.source, request.cutoff, request.known_by)
     []
   })
 
   wanted = Set.of(world.derived().flat_map(n => world.lookups(n, label)))
-  expect Spy.saw.calls.map(call => (call.args.source, call.args.cutoff)).sorted()
-    == wanted.map(((_, source, cutoff)) => (source, cutoff)).sorted()
+  expect Spy.saw.calls
+      .map(call => (call.args.source, call.args.cutoff, call.args.known_by))
+      .sorted()
+    == wanted.map(((_, source, cutoff, known_by)) => (source, cutoff, known_by)).sorted()
 }
