@@ -1,6 +1,6 @@
 // Compares the package with a slow model that follows the spec's words, on generated definitions.
 import cutoffs { Feature, Observation, Plan, Request }
-import ./helpers { QuietSpy, Spy, hour }
+import ./helpers { QuietSpy, Spy, digits, hour }
 
 // The numbers are small so that chains meet, and values fall on cutoffs and on windows' edges.
 type Hours = Int where 0 <= it <= 3
@@ -10,7 +10,10 @@ type Source = orders | prices
 // An input is picked from among the sketches before this one, so there's never a cycle.
 type Kind = latest(Source) | sum(Source, Hours) | mix(u8, u8) | lagged(u8)
 data Sketch { kind: Kind, delay: Hours }
-data Event { source: Source, at: Time, value: u8 }
+
+type Id = Int where 0 <= it <= 1
+type Role = plain | version(Id) | withdrawal(Id)
+data Event { source: Source, at: Time, value: u8, arrival: Time?, role: Role }
 
 data World { drawn: List<Sketch>, is_reversed: Bool, events: List<Event> } where drawn.size <= 9
 
@@ -35,17 +38,52 @@ fn World.definitions(self) -> List<Feature> {
   definitions
 }
 
-// This returns all that's known by the cutoff, however little was asked for.
-fn World.lookup(self, request: Request) -> List<Observation> {
-  @events
-    .filter(event => event.source.name == request.source and hour(event.at) <= request.cutoff)
-    .map(event => Observation { at: hour(event.at), value: F64(event.value) })
+fn Event.observation(self) -> Observation {
+  arrived_at = @arrival.map(hour)
+  match @role {
+    :plain => Observation { at: hour(@at), value: F64(@value), arrived_at }
+    :version(id) => Observation { at: hour(@at), value: F64(@value), arrived_at, id }
+    :withdrawal(id) => Observation.withdrawal(hour(@at), id, arrived_at)
+  }
 }
 
-// This returns as little as the request allows.
+fn World.history(self, source: Str) -> List<Observation> {
+  @events.filter(event => event.source.name == source).map(event => event.observation())
+}
+
+// This returns all that's known by the cutoff, however little was asked for.
+fn World.lookup(self, request: Request) -> List<Observation> {
+  @history(request.source).filter(each => {
+    each.at <= request.cutoff and (each.arrived_at else request.known_by) <= request.known_by
+  })
+}
+
+// This returns as little as the request allows, by choosing among the versions itself.
 fn World.sparing_lookup(self, request: Request) -> List<Observation> {
-  covered = @lookup(request).filter(each => request.covers(each.at)).sorted_by(each => each.at)
+  source = Source.from_name(request.source) else panic("there's no other source")
+  records = @records(source, (request.cutoff - hour(0)) / 1h, (request.known_by - hour(0)) / 1h)
+  covered = records.map(event => event.observation()).filter(each => request.covers(each.at))
   if request.is_latest_only { covered.last_items(1) } else { covered }
+}
+
+// The model's records at these hours, oldest first. It replays each hour's events as they arrived,
+// beginning with those that have no arrival time.
+fn World.records(self, source: Source, cutoff: Int, known_by: Int) -> List<Event> {
+  var records = List<Event>()
+  for at in 0..=cutoff {
+    events = @events.filter(event => event.source == source and event.at == at)
+    for arrival in -1..=known_by {
+      for event in events.filter(event => (event.arrival else -1) == arrival) {
+        if event.role is :version(id) | :withdrawal(id) {
+          records.retain(record => not (record.at == at and record.role == :version(id)))
+        }
+
+        if event.role is not :withdrawal(_) { records.push(event) }
+      }
+    }
+  }
+
+  records
 }
 
 // The model: the value of sketch `n` for someone who needs it at hour `needed_at`.
@@ -53,17 +91,9 @@ fn World.value(self, n: Int, needed_at: Int) -> F64? {
   sketch = @sketches()[n]
   cutoff = needed_at - sketch.delay
   match sketch.kind {
-    :latest(source) => {
-      var newest: Event? = none
-      for event in @events {
-        if event.source == source and (newest?.at else 0) <= event.at <= cutoff { newest = event }
-      }
-
-      F64((try newest).value)
-    }
+    :latest(source) => F64((try @records(source, cutoff, needed_at).last()).value)
     :sum(source, hours) => {
-      inside =
-        @events.filter(event => event.source == source and cutoff - hours <= event.at <= cutoff)
+      inside = @records(source, cutoff, needed_at).filter(event => cutoff - hours <= event.at)
       F64(inside.sum(event => Int(event.value)))
     }
     :mix(a, b) => mix([@value(Int(a) % n, cutoff), @value(Int(b) % n, cutoff)])
@@ -94,11 +124,64 @@ test "every value is the model's" (world: World, labels: [Time; 3]) {
   expect plan.compute(labels.map(hour), request => world.sparing_lookup(request)) == table
 }
 
-test "what happens after a label time doesn't change its row" (world: World, label: Time) {
-  past = World { ..world, events: world.events.filter(event => event.at <= label) }
+test "what happens or arrives after a label time doesn't change its row" (
+  world: World,
+  label: Time,
+) {
+  expect_no_leak(world, label)
+}
+
+fn expect_no_leak(world: World, label: Int) {
+  known = world.events.filter(event => event.at <= label and (event.arrival else 0) <= label)
+  past = World { ..world, events: known }
   plan = Plan.new(world.definitions())
   with_future = plan.compute([hour(20), hour(label)], request => world.lookup(request))
   expect with_future.rows[1] == plan.compute([hour(label)], request => past.lookup(request)).rows[0]
+}
+
+// Events that are crowded into four hours, so that most records have several versions.
+data Revision { at: Hours, arrival: Hours?, role: Role }
+data Crowd { revisions: List<Revision>, raw_delay: Hours, lag: Hours } where revisions.size <= 14
+
+// Its columns are a latest value and a sum, and no two events in a row have the same value.
+fn Crowd.world(self) -> World {
+  events = List.filled_by(@revisions.size, n => {
+    Revision { at, arrival, role } = @revisions[n]
+    Event { source: :prices, at, value: u8(n % 9 + 1), arrival: arrival.map(h => 2 * h), role }
+  })
+
+  drawn: List<Sketch> = [
+    Sketch { kind: :latest(:prices), delay: @raw_delay },
+    Sketch { kind: :sum(:prices, 2), delay: @raw_delay },
+    Sketch { kind: :lagged(1), delay: @lag },
+    Sketch { kind: :lagged(2), delay: 0 },
+  ]
+
+  World { drawn, is_reversed: false, events }
+}
+
+test "crowded versions give the model's values, and don't change earlier rows" (crowd: Crowd) {
+  world = crowd.world()
+  plan = Plan.new(world.definitions())
+  table = plan.compute(List.filled_by(10, hour), request => world.lookup(request))
+  for label, row in table.rows {
+    expect row.values == world.derived().map(n => world.value(n, label))
+    expect_no_leak(world, label)
+  }
+}
+
+test "a summary gets the model's records, in the model's order" (crowd: Crowd) {
+  world = crowd.world()
+  plan = Plan.new([
+    Feature.rolling("digits", "prices", 24h, digits, crowd.raw_delay * 1h),
+    Feature.lagged("column", "digits", 0s),
+  ])
+
+  table = plan.compute(List.filled_by(10, hour), request => world.lookup(request))
+  for label, row in table.rows {
+    records = world.records(:prices, label - crowd.raw_delay, label)
+    expect row.values == [digits(records.map(event => F64(event.value)))]
+  }
 }
 
 // The model's lookups for sketch `n`, one for each chain: the raw sketch, its source, the
