@@ -1,4 +1,5 @@
-// Runs the built package on many label times, on a very long chain and on a very wide feature.
+// Runs the built package on many label times, on a very long chain, on a very wide feature and
+// on windows that are full of versions.
 import cutoffs { Feature, Observation, Plan, Request }
 
 data WrongAnswer { check: Text }
@@ -65,8 +66,68 @@ fn wide_feature() {
   verify("a trace for each input", plan.explain("all", minute(0))?.size == width)
 }
 
+// Each row's latest price is withdrawn, so the search has to go back one time, and no further.
+fn many_latest_values() {
+  count = 300_000
+  history = List.filled_by(2 * count, n => {
+    at = minute(n / 2)
+    if n % 2 == 0 {
+      Observation { at, value: F64(n / 2), id: 1 }
+    } else {
+      Observation.withdrawal(at, 1, arrived_at: if n % 4 == 3 { at } else { minute(count) })
+    }
+  })
+
+  plan = Plan.new([Feature.latest("price", "prices", 0s), Feature.lagged("column", "price", 0s)])
+  table = plan.compute(List.filled_by(count, minute), request => request.search(history))
+  for n, row in table.rows { verify("each latest price", row.values == [F64(n - n % 2)]) }
+}
+
+const version_count = 100_000
+
+// Checks the sum and the latest value of one window, with both of the README's lookups.
+fn verify_window(check: Str, history: [Observation], sum: F64, latest: F64?) {
+  plan = Plan.new([
+    Feature.rolling_sum("sales", "orders", window: version_count * 1m, delay: 0s),
+    Feature.latest("price", "orders", 0s),
+    Feature.lagged("sum", "sales", 0s),
+    Feature.lagged("latest", "price", 0s),
+  ])
+
+  sorted = history.sorted_by(each => each.at)
+  labels = [minute(version_count - 1)]
+  start = Clock.monotonic()
+  plain = plan.compute(labels, request => history.filter(each => request.includes(each)))
+  fast = plan.compute(labels, request => request.search(sorted))
+  verify("{check}, in under a second", Clock.monotonic() - start < 1s)
+  verify(check, plain.rows[0].values == [some(sum), latest] and fast == plain)
+}
+
+fn many_versions() {
+  // These are 0 to 99,999, out of order.
+  numbers = List.filled_by(version_count, n => n * 7919 % version_count)
+  one_record =
+    numbers.map(n => Observation { at: minute(0), value: F64(n), arrived_at: minute(n), id: 1 })
+  verify_window("versions of one record", one_record, 99_999.0, 99_999.0)
+
+  one_time =
+    numbers.map(n => Observation { at: minute(0), value: F64(n), arrived_at: minute(n), id: n })
+  verify_window("records of one time", one_time, 4_999_950_000.0, 99_999.0)
+
+  corrected = numbers.map(n => {
+    Observation { at: minute(n / 2), value: F64(n % 2), arrived_at: minute(n), id: n / 2 }
+  })
+
+  verify_window("corrected records", corrected, 50_000.0, 1.0)
+
+  withdrawn = corrected.map(each => Observation { ..each, is_withdrawal: each.value == 1.0 })
+  verify_window("withdrawn records", withdrawn, 0.0, none)
+}
+
 fn main() {
   many_label_times()
   long_chain()
   wide_feature()
+  many_latest_values()
+  many_versions()
 }

@@ -10,10 +10,13 @@ fn withdrawal(id: Int, at: Int, arrival: Int) -> Observation {
   Observation.withdrawal(hour(at), id, arrived_at: hour(arrival))
 }
 
-// The column of a raw feature that's lagged by `lag`, at these hours.
-fn column_of(raw: Feature, lag: Duration, history: [Observation], hours: [Int]) -> List<F64?>? {
-  plan = Plan.new([raw, Feature.lagged("column", raw.name, lag)])
+// A raw feature's values at these hours, which the README's plain and fast lookups have to agree
+// on.
+fn column_of(raw: Feature, history: [Observation], hours: [Int]) -> List<F64?>? {
+  plan = Plan.new([raw, Feature.lagged("column", raw.name, 0s)])
   table = plan.compute(hours.map(hour), request => history.filter(each => request.includes(each)))
+  sorted = history.sorted_by(each => each.at)
+  expect plan.compute(hours.map(hour), request => request.search(sorted)) == table
   table.column("column")
 }
 
@@ -36,7 +39,7 @@ fn orders() -> List<Observation> {
 test "a record is corrected, withdrawn and restored, in any order of the answer" {
   var history = orders()
   for i in 1..history.size { history.swap(i, each(0..=i)) }
-  expect column_of(sales(), 0s, history, [10, 11, 13, 14, 16, 18])
+  expect column_of(sales(), history, [10, 11, 13, 14, 16, 18])
     == [0.0, 105.0, 105.0, 45.0, 5.0, 75.0]
 }
 
@@ -62,12 +65,10 @@ fn prices() -> List<Observation> {
 }
 
 test "the latest value falls back to the newest record that remains" {
-  expect column_of(price(), 0s, prices(), [1, 4, 5, 6, 9]) == [10.0, 20.0, 11.0, none, 30.0]
+  expect column_of(price(), prices(), [1, 4, 5, 6, 9]) == [10.0, 20.0, 11.0, none, 30.0]
 }
 
-fn sales_at_twenty(history: [Observation]) -> F64? {
-  (try column_of(sales(), 0s, history, [20]))[0]
-}
+fn sales_at_twenty(history: [Observation]) -> F64? { (try column_of(sales(), history, [20]))[0] }
 
 test "a record is one time and one ID" {
   hundred = Observation { at: hour(10), value: 100.0, id: 1 }
@@ -97,9 +98,9 @@ test "of versions that tie the later in the answer counts, and no arrival time i
 
 test "a corrected record takes its place from the version that counts" {
   history = [version(1, 10, 9.0, 11), version(1, 10, 2.0, 13), version(2, 10, 1.0, 12)]
-  expect column_of(Feature.rolling("digits", "prices", 24h, digits, 0s), 0s, history, [12, 13])
+  expect column_of(Feature.rolling("digits", "prices", 24h, digits, 0s), history, [12, 13])
     == [91.0, 12.0]
-  expect column_of(price(), 0s, history, [12, 13]) == [1.0, 2.0]
+  expect column_of(price(), history, [12, 13]) == [1.0, 2.0]
 }
 
 test "a replaced value and a withdrawal's value leave no trace, even if they're NaN" {

@@ -58,6 +58,11 @@ fn World.lookup(self, request: Request) -> List<Observation> {
   })
 }
 
+// The README's fast lookup.
+fn World.fast_lookup(self, request: Request) -> List<Observation> {
+  request.search(@history(request.source).sorted_by(each => each.at))
+}
+
 // This returns as little as the request allows, by choosing among the versions itself.
 fn World.sparing_lookup(self, request: Request) -> List<Observation> {
   source = Source.from_name(request.source) else panic("there's no other source")
@@ -122,6 +127,7 @@ test "every value is the model's" (world: World, labels: [Time; 3]) {
   }
 
   expect plan.compute(labels.map(hour), request => world.sparing_lookup(request)) == table
+  expect plan.compute(labels.map(hour), request => world.fast_lookup(request)) == table
 }
 
 test "what happens or arrives after a label time doesn't change its row" (
@@ -168,6 +174,8 @@ test "crowded versions give the model's values, and don't change earlier rows" (
     expect row.values == world.derived().map(n => world.value(n, label))
     expect_no_leak(world, label)
   }
+
+  expect plan.compute(List.filled_by(10, hour), request => world.fast_lookup(request)) == table
 }
 
 test "a summary gets the model's records, in the model's order" (crowd: Crowd) {
@@ -182,6 +190,8 @@ test "a summary gets the model's records, in the model's order" (crowd: Crowd) {
     records = world.records(:prices, label - crowd.raw_delay, label)
     expect row.values == [digits(records.map(event => F64(event.value)))]
   }
+
+  expect plan.compute(List.filled_by(10, hour), request => world.fast_lookup(request)) == table
 }
 
 // The model's lookups for sketch `n`, one for each chain: the raw sketch, its source, the
