@@ -167,12 +167,19 @@ pub fn read_raw<E>(
     }
   }
 
+  claim before value_of_ready(_, _, history) {
+    every observation in history {
+      observation.at <= cutoff and not is_late(observation, known_by)
+    }
+  }
+
   claim before call_lookup(request, _) { asks_for(raw, request) }
   claim if succeeds { was_read(raw, cutoff.micros(), known_by.micros(), result) }
   claim fails == has_lookup_gone_wrong()
 
   request = request_for(raw, cutoff, known_by)
   history = call_lookup(request, lookup)
+  if is_ready(request, history) { return value_of_ready(raw.reading, request, history) }
   check_answer(request, history)
   value_of(raw.reading, request, history)
 }
@@ -238,16 +245,62 @@ fn value_of(reading: Reading, request: Request, take history: List<Observation>)
   }
 }
 
-fn newest(take history: List<Observation>) -> F64? {
+// Whether the history is in order and in the window already, and has no arrival times or IDs. This
+// one pass then stands in for five, which keeps such histories fast.
+fn is_ready(request: Request, history: [Observation]) -> Bool {
+  claim if result { is_plain_and_in_order(request, history) }
+
+  var previous = history.first()?.at else return true
+  if not request.covers(previous) { return false }
+  for observation in history {
+    if observation.arrived_at is not none or observation.id is not none { return false }
+    if observation.at < previous { return false }
+    previous = observation.at
+  }
+
+  request.covers(previous)
+}
+
+spec fn is_plain_and_in_order(request: Request, history: [Observation]) -> Bool {
+  every i, each in history {
+    request.covers(each.at)
+      and each.arrived_at is none
+      and each.id is none
+      and every j in 0..i { history[j].at <= each.at }
+  }
+}
+
+fn value_of_ready(reading: Reading, request: Request, history: [Observation]) -> F64? {
+  proved require is_window_of(reading, request) and is_plain_and_in_order(request, history)
+  claim is_read_from(reading, request.cutoff, history, result)
+
+  match reading {
+    :latest => history.last()?.value
+    :rolling(rolling) => rolling.summarize(history.map(observation => observation.value))
+  }
+}
+
+fn newest(history: [Observation]) -> F64? {
   claim is_newest(history, result)
 
-  history.sort_by(observation => observation.order_key())
-  history.last()?.value
+  if history.is_empty() { return none }
+  var best = 0
+  for position, observation in history {
+    if history[best].order_key() <= observation.order_key() { best = position }
+  }
+
+  history[best].value
 }
 
 fn oldest_first(take history: List<Observation>) -> List<F64> {
   claim identical(result[..], values_by_time(history))
 
-  history.sort_by(observation => observation.order_key())
+  if history.all(observation => observation.arrived_at is none) {
+    // This is the same order, and a key of one number sorts faster.
+    history.sort_by_int(observation => observation.at.micros())
+  } else {
+    history.sort_by(observation => observation.order_key())
+  }
+
   history.map(observation => observation.value)
 }
