@@ -37,6 +37,9 @@ pub fn Request.includes(self, observation: Observation) -> Bool {
 // the same value as filtering by `includes` does, without reading the whole history.
 pub fn Request.search(self, sorted: [Observation]) -> List<Observation> {
   claim every observation in result { @includes(observation) }
+  claim if not @is_latest_only and sorted.sorted((a, b) => a.at < b.at) {
+    identical(result, sorted.filter(each => @includes(each)))
+  }
 
   past = sorted[..sorted.partition_point(each => each.at <= @cutoff)]
   var rest = past[past.partition_point(each => not @covers(each.at))..]
@@ -252,7 +255,15 @@ fn is_ready(request: Request, history: [Observation]) -> Bool {
 
   var previous = history.first()?.at else return true
   if not request.covers(previous) { return false }
-  for observation in history {
+  for position, observation in history {
+    invariant previous == history[max(position - 1, 0)].at
+    invariant every i in 0..position {
+      history[i].arrived_at is none
+        and history[i].id is none
+        and history[0].at <= history[i].at <= previous
+        and every j in 0..i { history[j].at <= history[i].at }
+    }
+
     if observation.arrived_at is not none or observation.id is not none { return false }
     if observation.at < previous { return false }
     previous = observation.at
@@ -274,6 +285,11 @@ fn value_of_ready(reading: Reading, request: Request, history: [Observation]) ->
   proved require is_window_of(reading, request) and is_plain_and_in_order(request, history)
   claim is_read_from(reading, request.cutoff, history, result)
 
+  // Choosing versions and sorting would both leave this history as it is.
+  prove identical(history.filter(each => request.covers(each.at))[..], history)
+  prove identical(counted(history), history)
+  prove identical(history.sorted_by(each => each.order_key())[..], history)
+
   match reading {
     :latest => history.last()?.value
     :rolling(rolling) => rolling.summarize(history.map(observation => observation.value))
@@ -286,6 +302,9 @@ fn newest(history: [Observation]) -> F64? {
   if history.is_empty() { return none }
   var best = 0
   for position, observation in history {
+    invariant best < max(position, 1)
+    invariant every j in 0..position { j == best or is_newer_at(history, best, j) }
+
     if history[best].order_key() <= observation.order_key() { best = position }
   }
 
@@ -295,9 +314,18 @@ fn newest(history: [Observation]) -> F64? {
 fn oldest_first(take history: List<Observation>) -> List<F64> {
   claim identical(result[..], values_by_time(history))
 
+  spec unsorted = history
   if history.all(observation => observation.arrived_at is none) {
     // This is the same order, and a key of one number sorts faster.
     history.sort_by_int(observation => observation.at.micros())
+    prove identical(history[..], unsorted.sorted_by(each => each.order_key())[..]) by {
+      stable_sorts_agree(
+        history,
+        unsorted.sorted_by(each => each.order_key()),
+        unsorted,
+        (a, b) => a.order_key() < b.order_key(),
+      )
+    }
   } else {
     history.sort_by(observation => observation.order_key())
   }

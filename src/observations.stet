@@ -70,12 +70,23 @@ spec fn is_same_record(a: Observation, b: Observation) -> Bool {
 pub fn current_versions(take answer: List<Observation>) -> List<Observation> {
   claim identical(result[..], counted(answer))
 
+  // Whichever version is chosen, no record counts twice, and no withdrawal counts as a value.
+  claim every j, each in result {
+    not each.is_withdrawal and every i in 0..j { not is_same_record(result[i], each) }
+  }
+
   if answer.all(observation => observation.id is none) { return answer }
 
   newest = newest_versions(answer)
   var current = List<Observation>()
   for position, observation in answer {
+    invariant identical(
+      current[..],
+      range_list(0, position).filter(i => counts(answer, i)).map(i => answer[i]),
+    )
+
     is_replaced = observation.id is some(id) and newest[(observation.at, id)] != position
+    prove counts(answer, position) == (not is_replaced and not observation.is_withdrawal)
     if not is_replaced and not observation.is_withdrawal { current.push(observation) }
   }
 
@@ -84,12 +95,29 @@ pub fn current_versions(take answer: List<Observation>) -> List<Observation> {
 
 // Returns the position of each record's newest version, by the record's time and ID.
 fn newest_versions(answer: [Observation]) -> Map<(Moment, Int), Size> {
+  claim has_newest_of(result, answer, answer.size)
+
   var newest = Map<(Moment, Int), Size>()
   for position, observation in answer {
+    invariant has_newest_of(newest, answer, position)
+
     id = observation.id else continue
     edit best = newest.get_or_insert((observation.at, id), position)
     if answer[best].order_key() <= observation.order_key() { best = position }
   }
 
   newest
+}
+
+// Whether `newest` leads from each record to its newest version among the first `count`.
+spec fn has_newest_of(newest: Map<(Moment, Int), Size>, answer: [Observation], count: Int) -> Bool {
+  count <= answer.size
+    and (every record, best in newest {
+      best < count and answer[best].at == record.0 and answer[best].id == record.1
+    })
+    and every i in 0..count {
+      if answer[i].id is some(id) {
+        newest.get((answer[i].at, id)) is some(best) and (best == i or is_newer_at(answer, best, i))
+      }
+    }
 }
