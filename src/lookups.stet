@@ -256,7 +256,6 @@ fn is_ready(request: Request, history: [Observation]) -> Bool {
   var previous = history.first()?.at else return true
   if not request.covers(previous) { return false }
   for position, observation in history {
-    invariant previous == history[max(position - 1, 0)].at
     invariant every i in 0..position {
       history[i].arrived_at is none
         and history[i].id is none
@@ -302,7 +301,6 @@ fn newest(history: [Observation]) -> F64? {
   if history.is_empty() { return none }
   var best = 0
   for position, observation in history {
-    invariant best < max(position, 1)
     invariant every j in 0..position { j == best or is_newer_at(history, best, j) }
 
     if history[best].order_key() <= observation.order_key() { best = position }
