@@ -56,6 +56,16 @@ test "a value from after the cutoff is reported ahead of a late arrival" {
     }
 }
 
+test "the answer's first value from after the cutoff is named" {
+  refunds = [arrived(30, 1.0, 5), arrived(40, 1.0, 5), arrived(25, 1.0, 5)]
+  expect Plan.new(refund_rate())
+    .compute([hour(30)], request => shop(request.source, refunds)) fails FutureValue {
+      source: "refunds",
+      cutoff: hour(22),
+      at: hour(30),
+    }
+}
+
 test "the first late arrival is named, even if it's older than the window" {
   refunds = [arrived(-50, 1.0, 30), arrived(20, 50.0, 29)]
   expect Plan.new(refund_rate())
