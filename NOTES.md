@@ -21,7 +21,7 @@
 - Values that are older than a window are ignored, so a lookup may return more of the past than it was asked for.
 - An answer fails the call if any observation in it is from after the cutoff or arrived after the known-by time, even a withdrawal or one that's older than the window. The failure names the answer's first from after the cutoff, or else its first late arrival.
 - A withdrawal's `value` is never used, and making a withdrawal with no ID panics.
-- A `Request` that a program builds without a known-by time accepts every arrival.
+- A `Request` that a program builds without a known-by time accepts every arrival. So to compare one with a real request by `==`, give it `known_by`.
 - NaN and infinities aren't treated as missing. They pass through sums and ratios as floats do.
 - A rolling sum is rounded once, so it doesn't depend on the order of its values.
 - A derived feature with no inputs is allowed, and makes no lookups.
