@@ -8,6 +8,7 @@ must be proved
 import ./src/catalog { Catalog, catalog_has_no_cycle, has_fault }
 import ./src/chains { has_no_cycle, leads_to, leads_to_raw, total_delay }
 import ./src/features
+import ./src/filling { fill_gaps }
 import ./src/lookups { call_lookup, has_lookup_gone_wrong, read_raw }
 import ./src/observations
 import ./src/report { is_true_to, reports_every_chain }
@@ -34,6 +35,18 @@ pub type UnknownInput = catalog.UnknownInput
 pub type FutureValue = lookups.FutureValue
 pub type LateArrival = lookups.LateArrival
 pub type CutoffOutOfRange = schedule.CutoffOutOfRange
+
+// A name that was given for filling isn't a column's.
+pub type FillError = raw_feature(Text) | unknown_name(Text)
+
+FillError is Shown {
+  fn text(self) -> Text {
+    match self {
+      :raw_feature(name) => "can't fill {name}, which is a raw feature and has no column"
+      :unknown_name(name) => "can't fill {name}, which isn't defined"
+    }
+  }
+}
 
 // Checked definitions, ready to be computed at any label times. It has its own copy of them.
 pub type Plan {
@@ -109,6 +122,21 @@ pub fn Plan.compute<E>(
   Table { columns, rows }
 }
 
+// Computes the same table as `compute`, and then fills the gaps in the columns that `fill` names.
+//
+// A gap gets the mean of its column's real values in the rows at or before its own label time, and
+// stays missing if there are none. Later rows are left out, since they know the gap's future.
+pub fn Plan.compute_filled<E>(
+  self,
+  label_times: [Moment],
+  fill: [Text],
+  lookup: readonly fn(Request) -> List<Observation> fails E,
+) -> Table fails E | FillError | FutureValue | LateArrival | CutoffOutOfRange {
+  for name in fill { @check_column(name) }
+
+  @compute(label_times, lookup).filled(fill)
+}
+
 // Reports how each cutoff behind a derived feature's value is reached, without fetching anything.
 // It returns none if there's no such derived feature.
 //
@@ -144,6 +172,26 @@ pub fn Table.column(self, name: Str) -> List<F64?>? {
 
   column = try @columns.find_where(each => each == name)
   @rows.map(row => row.values[column])
+}
+
+fn Plan.check_column(self, name: Str) fails FillError {
+  feature = @definitions().first_where(each => each.name == name) else fail :unknown_name(name)
+  if feature.rule is :raw(_) { fail :raw_feature(name) }
+}
+
+fn Table.filled(take self, names: [Text]) -> Table {
+  Table { columns, rows } = take self
+  var filled_rows = rows
+  for column, name in columns {
+    if names.has(name) { fill_column(edit filled_rows, column) }
+  }
+
+  Table { columns, rows: filled_rows }
+}
+
+fn fill_column(edit rows: [Row], column: Size) {
+  values = fill_gaps(rows.map(row => row.label_time), rows.map(row => row.values[column]))
+  for position, value in values { rows[position].values[column] = value }
 }
 
 fn Plan.compute_row<E>(
