@@ -105,6 +105,28 @@ test "a record that arrives later doesn't change a filled row" {
   expect filled_prices(history, [4, 1, 2, 3]) == [900.0, 10.0, 20.0, 15.0]
 }
 
+type Hour = Int where 0 <= it <= 7
+
+// A column that has any floats at all, so that a sum's order would show in its last digits.
+fn filled_bits(values: [F64?; 8], hours: [Hour]) -> List<u64?> {
+  plan = Plan.new([Feature.latest("latest", "values", 0s), Feature.lagged("value", "latest", 0s)])
+  table = plan.compute_filled(hours.map(hour), ["value"], request => {
+    value = values[(request.cutoff - hour(0)) / 1h] else return []
+    [Observation { at: request.cutoff, value }]
+  })
+
+  table.rows.map(row => row.values[0].map(value => value.bits()))
+}
+
+test "the order of the label times doesn't change a bit of any row" (
+  values: [F64?; 8],
+  hours: List<Hour>,
+) {
+  sorted = hours.sorted()
+  in_order = filled_bits(values, sorted)
+  expect filled_bits(values, hours) == hours.map(n => in_order[sorted.partition_point(m => m < n)])
+}
+
 test "a name that isn't a column is refused before any lookup" with Spy = QuietSpy {} {
   labels = List.filled_by(each(0, 5), hour)
   plan = rate_plan()

@@ -137,9 +137,14 @@ test "what happens or arrives after a label time doesn't change its row" (
   expect_no_leak(world, label)
 }
 
+// This world without whatever happens or arrives after the label time.
+fn World.known_at(self, label: Int) -> World {
+  known = @events.filter(event => event.at <= label and (event.arrival else 0) <= label)
+  World { ..self, events: known }
+}
+
 fn expect_no_leak(world: World, label: Int) {
-  known = world.events.filter(event => event.at <= label and (event.arrival else 0) <= label)
-  past = World { ..world, events: known }
+  past = world.known_at(label)
   plan = Plan.new(world.definitions())
   with_future = plan.compute([hour(20), hour(label)], request => world.lookup(request))
   expect with_future.rows[1] == plan.compute([hour(label)], request => past.lookup(request)).rows[0]
@@ -192,6 +197,43 @@ test "a summary gets the model's records, in the model's order" (crowd: Crowd) {
   }
 
   expect plan.compute(List.filled_by(10, hour), request => world.fast_lookup(request)) == table
+}
+
+// The model of filling: sketch `n` at one of these label times, if its column is named.
+fn World.filled_value(self, n: Int, label: Int, labels: [Time]) -> F64? {
+  if @value(n, label) is some(value) { return value }
+  real = labels.filter(other => other <= label).filter_map(other => @value(n, other))
+  if real.is_empty() { none } else { real.sum() / F64(real.size) }
+}
+
+test "every filled value is the model's" (world: World, labels: [Time; 6], is_named: [Bool; 10]) {
+  names = world.derived().filter(n => is_named[n]).map(n => "{n}")
+  plan = Plan.new(world.definitions())
+  table = plan.compute_filled(labels.map(hour), names, request => world.lookup(request))
+  expect table.rows.map(row => row.label_time) == labels.map(hour)
+  for i, label in labels {
+    expect table.rows[i].values == world.derived().map(n => {
+      if is_named[n] { world.filled_value(n, label, labels) } else { world.value(n, label) }
+    })
+  }
+}
+
+// Withdrawals leave gaps after real values, which the generated worlds seldom have.
+test "crowded versions give the model's filled values, which don't know the future" (
+  crowd: Crowd,
+  labels: [Hours; 6],
+) {
+  world = crowd.world()
+  hours: List<Time> = labels.map(n => 3 * n)
+  plan = Plan.new(world.definitions())
+  table = plan.compute_filled(hours.map(hour), ["3", "4"], request => world.lookup(request))
+  for i, label in hours {
+    expect table.rows[i].values == world.derived().map(n => world.filled_value(n, label, hours))
+
+    past = world.known_at(label)
+    earlier = plan.compute_filled(hours.map(hour), ["3", "4"], request => past.lookup(request))
+    expect table.rows[i] == earlier.rows[i]
+  }
 }
 
 // The model's lookups for sketch `n`, one for each chain: the raw sketch, its source, the
