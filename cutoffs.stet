@@ -132,8 +132,7 @@ pub fn Plan.compute_filled<E>(
   fill: [Text],
   lookup: readonly fn(Request) -> List<Observation> fails E,
 ) -> Table fails E | FillError | FutureValue | LateArrival | CutoffOutOfRange {
-  for name in fill { @check_column(name) }
-
+  @check_columns(fill)
   @compute(label_times, lookup).filled(fill)
 }
 
@@ -174,16 +173,19 @@ pub fn Table.column(self, name: Str) -> List<F64?>? {
   @rows.map(row => row.values[column])
 }
 
-fn Plan.check_column(self, name: Str) fails FillError {
-  feature = @definitions().first_where(each => each.name == name) else fail :unknown_name(name)
-  if feature.rule is :raw(_) { fail :raw_feature(name) }
+fn Plan.check_columns(self, names: [Text]) fails FillError {
+  columns = Set.of(@schedule.columns.map(position => @definitions()[position].name))
+  name = names.first_where(each => not columns.has(each)) else return
+  if @definitions().any(feature => feature.name == name) { fail :raw_feature(name) }
+  fail :unknown_name(name)
 }
 
 fn Table.filled(take self, names: [Text]) -> Table {
   Table { columns, rows } = take self
+  wanted = Set.of(names)
   var filled_rows = rows
   for column, name in columns {
-    if names.has(name) { fill_column(edit filled_rows, column) }
+    if wanted.has(name) { fill_column(edit filled_rows, column) }
   }
 
   Table { columns, rows: filled_rows }

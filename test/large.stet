@@ -1,5 +1,5 @@
-// Runs the built package on many label times, on a very long chain, on a very wide feature and
-// on windows that are full of versions.
+// Runs the built package on many label times, on a very long chain, on a very wide feature, on
+// windows that are full of versions and on a column that's full of gaps.
 import cutoffs { Feature, Observation, Plan, Request }
 
 data WrongAnswer { check: Text }
@@ -44,6 +44,8 @@ fn long_chain() {
   definitions.push(Feature.latest("{length}", "clock", 2m))
   plan = Plan.new(definitions)
   verify("the chain's value", plan.compute([minute(10)], clock).column("0") == [7.0])
+  names = List.filled_by(length, n => "{n}")
+  verify("every column filled", plan.compute_filled([minute(10)], names, clock).column("0") == [7.0])
   traces = plan.explain("0", minute(10)) else panic("the feature is derived")
   verify("the chain's trace", traces.map(trace => trace.links.size) == [length + 1])
 
@@ -124,10 +126,39 @@ fn many_versions() {
   verify_window("withdrawn records", withdrawn, 0.0, none)
 }
 
+fn if_even(values: [F64?]) -> F64? {
+  value = try values[0]
+  if (value / 2.0).floor() * 2.0 == value { value } else { none }
+}
+
+// The label times are out of order, and every odd minute is a gap.
+fn many_gaps() {
+  count = 1_000_000
+  minutes = List.filled_by(count, n => n * 387_799 % count)
+  labels = minutes.map(minute)
+  plan =
+    Plan.new([Feature.latest("time", "clock", 0s), Feature.derived("even", ["time"], if_even, 0s)])
+
+  start = Clock.monotonic()
+  _ = plan.compute(labels, clock)
+  middle = Clock.monotonic()
+  table = plan.compute_filled(labels, ["even"], clock)
+  added = (Clock.monotonic() - middle) - (middle - start)
+
+  // The aim is about a second at most, and this leaves room for a busy machine.
+  verify("the time that filling adds", added < 2s)
+
+  for position, n in minutes {
+    expected = if n % 2 == 0 { n } else { n / 2 }
+    verify("each filled value", table.rows[position].values == [F64(expected)])
+  }
+}
+
 fn main() {
   many_label_times()
   long_chain()
   wide_feature()
   many_latest_values()
   many_versions()
+  many_gaps()
 }
