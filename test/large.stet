@@ -44,8 +44,8 @@ fn long_chain() {
   definitions.push(Feature.latest("{length}", "clock", 2m))
   plan = Plan.new(definitions)
   verify("the chain's value", plan.compute([minute(10)], clock).column("0") == [7.0])
-  names = List.filled_by(length, n => "{n}")
-  verify("every column filled", plan.compute_filled([minute(10)], names, clock).column("0") == [7.0])
+  all = List.filled_by(length, n => "{n}")
+  verify("every column filled", plan.compute_filled([minute(10)], all, clock).column("0") == [7.0])
   traces = plan.explain("0", minute(10)) else panic("the feature is derived")
   verify("the chain's trace", traces.map(trace => trace.links.size) == [length + 1])
 
