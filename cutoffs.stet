@@ -8,7 +8,7 @@ must be proved
 import ./src/catalog { Catalog, catalog_has_no_cycle, has_fault }
 import ./src/chains { has_no_cycle, leads_to, leads_to_raw, total_delay }
 import ./src/features
-import ./src/filling { fill_gaps }
+import ./src/filling { fill_gaps, is_filling_of }
 import ./src/lookups { call_lookup, has_lookup_gone_wrong, read_raw }
 import ./src/observations
 import ./src/report { is_true_to, reports_every_chain }
@@ -132,6 +132,22 @@ pub fn Plan.compute_filled<E>(
   fill: [Text],
   lookup: readonly fn(Request) -> List<Observation> fails E,
 ) -> Table fails E | FillError | FutureValue | LateArrival | CutoffOutOfRange {
+  // The lookups and the unfilled table are those of one call of `compute`.
+  claim Plan.compute.calls.size <= 1
+  claim before Plan.compute(plan, times, _) {
+    identical(plan, self) and times == label_times and every name in fill { @has_column(name) }
+  }
+
+  claim before call_lookup(request, _) {
+    any label_time in label_times { @has_chain_for(request, label_time) }
+  }
+
+  claim if succeeds {
+    any Plan.compute(_, _, _) returned plain { is_filled(plain, fill, result) }
+  }
+
+  claim fails == (Plan.compute failed _ or any name in fill { not @has_column(name) })
+
   @check_columns(fill)
   @compute(label_times, lookup).filled(fill)
 }
@@ -174,6 +190,16 @@ pub fn Table.column(self, name: Str) -> List<F64?>? {
 }
 
 fn Plan.check_columns(self, names: [Text]) fails FillError {
+  claim succeeds == every name in names { @has_column(name) }
+  claim if fails error {
+    match error {
+      :raw_feature(name) => names.has(name)
+        and any feature in @definitions() { feature.name == name and feature.rule is :raw(_) }
+      :unknown_name(name) => names.has(name)
+        and every feature in @definitions() { feature.name != name }
+    }
+  }
+
   columns = Set.of(@schedule.columns.map(position => @definitions()[position].name))
   name = names.first_where(each => not columns.has(each)) else return
   if @definitions().any(feature => feature.name == name) { fail :raw_feature(name) }
@@ -181,10 +207,17 @@ fn Plan.check_columns(self, names: [Text]) fails FillError {
 }
 
 fn Table.filled(take self, names: [Text]) -> Table {
+  claim is_filled(old self, names, result)
+
   Table { columns, rows } = take self
   wanted = Set.of(names)
   var filled_rows = rows
   for column, name in columns {
+    invariant is_same_shape((old self).rows, filled_rows)
+    invariant every i in 0..columns.size {
+      is_column_right((old self).rows, filled_rows, i, i < column and names.has(columns[i]))
+    }
+
     if wanted.has(name) { fill_column(edit filled_rows, column) }
   }
 
@@ -192,8 +225,27 @@ fn Table.filled(take self, names: [Text]) -> Table {
 }
 
 fn fill_column(edit rows: [Row], column: Size) {
+  proved require every row in rows { column < row.values.size }
+  claim is_same_shape(old rows, rows)
+  claim is_column_right(old rows, rows, column, true)
+  claim every other: Size {
+    other == column or is_column_right(old rows, rows, other, false)
+  }
+
   values = fill_gaps(rows.map(row => row.label_time), rows.map(row => row.values[column]))
-  for position, value in values { rows[position].values[column] = value }
+  for position, value in values {
+    invariant is_same_shape(old rows, rows)
+    invariant every i, row in rows {
+      every k, each in row.values {
+        identical(
+          each,
+          if k == column and i < position { values[i] } else { (old rows)[i].values[k] },
+        )
+      }
+    }
+
+    rows[position].values[column] = value
+  }
 }
 
 fn Plan.compute_row<E>(
@@ -276,6 +328,39 @@ fn Plan.compute_step<E>(
     }
     :derived(derived) => derived.formula(@schedule.inputs[step].map(input => values[input]))
   }
+}
+
+spec fn Plan.has_column(self, name: Str) -> Bool {
+  any feature in @definitions() { feature.name == name and feature.rule is :derived(_) }
+}
+
+// Whether `filled` is `plain` with the gaps filled in just the columns that are named.
+spec fn is_filled(plain: Table, names: [Text], filled: Table) -> Bool {
+  filled.columns == plain.columns
+    and is_same_shape(plain.rows, filled.rows)
+    and every column, name in plain.columns {
+      is_column_right(plain.rows, filled.rows, column, names.has(name))
+    }
+}
+
+spec fn is_same_shape(plain: [Row], filled: [Row]) -> Bool {
+  filled.size == plain.size and every i, row in plain {
+    filled[i].label_time == row.label_time and filled[i].values.size == row.values.size
+  }
+}
+
+spec fn is_column_right(plain: [Row], filled: [Row], column: Int, is_named: Bool) -> Bool {
+  before = column_at(plain, column)
+  after = column_at(filled, column)
+  if is_named {
+    is_filling_of(plain.map(row => row.label_time), before, after)
+  } else {
+    identical(after, before)
+  }
+}
+
+spec fn column_at(rows: [Row], column: Int) -> [F64?] {
+  rows.map(row => if 0 <= column < row.values.size { row.values[column] } else { none })
 }
 
 spec fn Plan.is_too_early(self, label_time: Moment) -> Bool {

@@ -4,31 +4,150 @@ import math { ExactSum }
 // A row's value that wasn't missing.
 data Known { label_time: Moment, value: F64 }
 
+// Whether `filled` is `values` with each gap replaced by the mean of the real values up to its
+// label time, if there are any.
+pub spec fn is_filling_of(label_times: [Moment], values: [F64?], filled: [F64?]) -> Bool {
+  opaque
+
+  known = known_values(label_times, values, values.size).sorted_by(each => each.label_time)
+  label_times.size == values.size and filled.size == values.size and every row, value in values {
+    identical(filled[row], value else mean_known_by(known, label_times[row]))
+  }
+}
+
+spec fn mean_known_by(known: [Known], label_time: Moment) -> F64? {
+  opaque
+
+  mean_of(known.filter(each => each.label_time <= label_time).map(each => each.value))
+}
+
+// Whether any of the first `count` rows has a real value, and is at or before the label time.
+spec fn has_value_by(
+  label_times: [Moment],
+  values: [F64?],
+  count: Int,
+  label_time: Moment,
+) -> Bool {
+  any row in 0..min(count, min(label_times.size, values.size)) {
+    values[row] is not none and label_times[row] <= label_time
+  }
+}
+
+// The real values in the first `count` rows.
+spec fn known_values(label_times: [Moment], values: [F64?], count: Int) -> [Known] {
+  claim result.size <= max(count, 0) and result.size <= Size.max_items()
+
+  if not (0 < count <= min(label_times.size, values.size) and count <= Size.max_items()) {
+    return []
+  }
+
+  earlier = known_values(label_times, values, count - 1)
+  value = values[count - 1] else return earlier
+  earlier + [Known { label_time: label_times[count - 1], value }]
+}
+
+// This shares `Total` with the code, so it says which values go in, and not that they add up right.
+spec fn mean_of(values: [F64]) -> F64? {
+  if 0 < values.size <= 1 << 56 { total_of(values).divided_by(values.size) } else { none }
+}
+
+spec fn total_of(values: [F64]) -> Total {
+  last = values.last() else return Total {}
+  total_of(values[..values.size - 1]).plus(last)
+}
+
 // Replaces each missing value with the mean of the real ones whose label times are at or before its
 // own, if there are any. A later row is left out, since it holds values from after the gap's
 // cutoffs.
 pub fn fill_gaps(label_times: [Moment], values: [F64?]) -> List<F64?> {
   require label_times.size == values.size
+  claim is_filling_of(label_times, values, result)
+
+  // No real value is changed, and no gap is filled unless a real value was known by then.
+  claim result.size == values.size and every row, value in values {
+    if value is not none { identical(result[row], value) }
+  }
+
+  claim every row, value in result {
+    (value is not none) == has_value_by(label_times, values, values.size, label_times[row])
+  }
+
+  known = real_values(label_times, values).sorted_by(each => each.label_time)
+  means = running_means(known.map(each => each.value))
+  var filled = List<F64?>()
+  for row, value in values {
+    invariant filled.size == row and every i in 0..row {
+      identical(filled[i], values[i] else mean_known_by(known, label_times[i]))
+    }
+
+    invariant every i in 0..row {
+      (filled[i] is not none) == has_value_by(label_times, values, values.size, label_times[i])
+    }
+
+    filled.push(value else mean_up_to(label_times[row], known, means))
+  }
+
+  prove is_filling_of(label_times, values, filled) by {
+    unfold is_filling_of(label_times, values, filled)
+  }
+
+  filled
+}
+
+fn real_values(label_times: [Moment], values: [F64?]) -> List<Known> {
+  proved require label_times.size == values.size
+  claim identical(result[..], known_values(label_times, values, values.size))
+  claim every time: Moment {
+    result.any(each => each.label_time <= time)
+      == has_value_by(label_times, values, values.size, time)
+  }
 
   var known = List<Known>()
   for row, label_time in label_times {
+    invariant identical(known[..], known_values(label_times, values, row))
+    invariant every time: Moment {
+      known.any(each => each.label_time <= time) == has_value_by(label_times, values, row, time)
+    }
+
     if values[row] is some(value) { known.push(Known { label_time, value }) }
   }
 
-  known.sort_by_int(each => each.label_time.micros())
-  means = running_means(known.map(each => each.value))
-
-  List.filled_by(values.size, row => {
-    values[row]
-      else means[..known.partition_point(each => each.label_time <= label_times[row])].last()
-  })
+  known
 }
 
-// Returns the mean of the first value, of the first two, and so on.
+fn mean_up_to(label_time: Moment, known: [Known], means: [F64]) -> F64? {
+  proved require known.sorted((a, b) => a.label_time < b.label_time)
+  proved require are_running_means(known.map(each => each.value), means)
+  claim identical(result, mean_known_by(known, label_time)) by {
+    unfold mean_known_by(known, label_time)
+  }
+
+  claim (result is not none) == known.any(each => each.label_time <= label_time)
+
+  count = known.partition_point(each => each.label_time <= label_time)
+  prove identical(known.filter(each => each.label_time <= label_time)[..], known[..count])
+  prove identical(
+    known[..count].map(each => each.value)[..],
+    known.map(each => each.value)[..count],
+  )
+  means[..count].last()
+}
+
+// Whether `means` has the mean of the first value, of the first two, and so on.
+spec fn are_running_means(values: [F64], means: [F64]) -> Bool {
+  means.size == values.size
+    and every i, mean in means { identical(some(mean), mean_of(values[..=i])) }
+}
+
 fn running_means(values: [F64]) -> List<F64> {
+  claim are_running_means(values, result)
+
   var means = List<F64>(), total = Total {}
   for position, value in values {
-    total.add(value)
+    invariant identical(total, total_of(values[..position]))
+    invariant are_running_means(values[..position], means)
+
+    total = total.plus(value)
     means.push(total.divided_by(position + 1))
   }
 
@@ -41,9 +160,10 @@ type Total { whole: ExactSum = ExactSum.new(), shrunk: ExactSum = ExactSum.new()
 
 const headroom = F64(1 << 60)
 
-fn Total.add(edit self, value: F64) {
+fn Total.plus(take self, value: F64) -> Total {
   @whole.add(value)
   @shrunk.add_product(value, 1.0 / headroom)
+  self
 }
 
 fn Total.divided_by(self, count: Int) -> F64 {
