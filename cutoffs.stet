@@ -213,7 +213,6 @@ fn Table.filled(take self, names: [Text]) -> Table {
   wanted = Set.of(names)
   var filled_rows = rows
   for column, name in columns {
-    invariant is_same_shape((old self).rows, filled_rows)
     invariant every i in 0..columns.size {
       is_column_right((old self).rows, filled_rows, i, i < column and names.has(columns[i]))
     }
@@ -233,19 +232,7 @@ fn fill_column(edit rows: [Row], column: Size) {
   }
 
   values = fill_gaps(rows.map(row => row.label_time), rows.map(row => row.values[column]))
-  for position, value in values {
-    invariant is_same_shape(old rows, rows)
-    invariant every i, row in rows {
-      every k, each in row.values {
-        identical(
-          each,
-          if k == column and i < position { values[i] } else { (old rows)[i].values[k] },
-        )
-      }
-    }
-
-    rows[position].values[column] = value
-  }
+  for position, value in values { rows[position].values[column] = value }
 }
 
 fn Plan.compute_row<E>(

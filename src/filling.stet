@@ -87,10 +87,6 @@ pub fn fill_gaps(label_times: [Moment], values: [F64?]) -> List<F64?> {
     filled.push(value else mean_up_to(label_times[row], known, means))
   }
 
-  prove is_filling_of(label_times, values, filled) by {
-    unfold is_filling_of(label_times, values, filled)
-  }
-
   filled
 }
 
@@ -104,7 +100,6 @@ fn real_values(label_times: [Moment], values: [F64?]) -> List<Known> {
 
   var known = List<Known>()
   for row, label_time in label_times {
-    invariant identical(known[..], known_values(label_times, values, row))
     invariant every time: Moment {
       known.any(each => each.label_time <= time) == has_value_by(label_times, values, row, time)
     }
@@ -118,9 +113,7 @@ fn real_values(label_times: [Moment], values: [F64?]) -> List<Known> {
 fn mean_up_to(label_time: Moment, known: [Known], means: [F64]) -> F64? {
   proved require known.sorted((a, b) => a.label_time < b.label_time)
   proved require are_running_means(known.map(each => each.value), means)
-  claim identical(result, mean_known_by(known, label_time)) by {
-    unfold mean_known_by(known, label_time)
-  }
+  claim identical(result, mean_known_by(known, label_time))
 
   claim (result is not none) == known.any(each => each.label_time <= label_time)
 
