@@ -24,3 +24,39 @@ These slips were made in a scratch copy. Each left every claim proved, and each 
 - The package wraps the caller's lookup, to drop its zeros, or to ask it for later arrivals and hide their arrival times. No claim says that the function which reaches `call_lookup` is the caller's own.
 - A NaN is left out of an average's sum. The claim adds up with the same helper as the code.
 - `compute_filled` gives a `FillError` with the wrong name and reason. Only its helper claims those.
+
+## 2027-01-07, at cac1e24
+
+A second review of the same code, which looks where the first didn't. **It found one bug, of speed, and no wrong value.**
+
+### Bug
+**A latest value takes minutes if many records share a time, as they do when they're dated by the day.**
+- **Input.** 30 days of orders, 10,000 a day, each with its own ID and dated at its day's midnight. None is late, corrected or withdrawn. There's a label time for each order, and the lookup is the README's fast one.
+  ```stet
+  plan = Plan.new([Feature.latest("p", "orders", 24h), Feature.lagged("last", "p", 0s)])
+  labels = List.filled_by(300_000, i => Moment.epoch() + 24h + i * 8640ms)
+  history = List.filled_by(300_000, i => {
+    Observation { at: Moment.epoch() + (i / 10_000) * 24h, value: F64(i), id: i }
+  })
+
+  table = plan.compute(labels, request => request.search(history))
+  ```
+- **The right answer** is this table in a few seconds at most. It has just 30 different values, and the same table takes 0.09 s if each day's records are a microsecond apart. The README offers `search` for more than 100,000 rows, and for a latest value it only warns of withdrawn or late records.
+- **What it did.** It gave the right table after **262 s**, built by `stet build`. That's 17 s without the IDs, and 20 s with 1,000 records a day. Arrival times don't help: 8,640 records a day that arrive through their day took 88 s.
+
+### What else was tried
+- The package added to a new program by `stet add`. That program ran, matched the five kinds of failure of `compute_filled`, and was released, and `stet prove deps` passed.
+- 200 tasks that share one plan, with lookups that touch a file. Their tables equal those made one at a time. Also a lookup that calls `compute` itself, and one formula stored with two different arguments.
+- 134,744 sums and as many averages of random floats, from the smallest to the largest and with many that cancel, against exact fractions. Every sum was exact, and every average within its last bit.
+- 14 ways for a lookup to change files, among them a file or folder that was opened earlier, a rename and running `rm`. None compiles, and eight ways of only reading all do.
+- IDs that differ only in their high bits, a million small calls, and filling 200 columns of 100,000 rows. All were quick. Calling `explain` or `column` for each of 50,000 columns took 5 s and 3 s.
+
+### For the owner to decide
+None of these breaks a stated rule, and each could hurt a user. The first review's six still stand.
+1. **The README's lookup panics if a source has no history.** It reads `history[request.source]`, so a customer with orders and no refunds stops the program with `MissingKey`, unless an empty list was stored. The README suggests one call for each customer, and callers will copy that line.
+2. **Amounts that cancel can give an enormous ratio, which filling then spreads.** Hour 1 has orders of 10.10, 20.20 and -30.30 and a refund of 5. As floats, those orders don't add up to 0, so the rate is -2.8e15 and not missing. With a rate of 0.25 at hour 2, a gap at hour 3 is filled with -1.4e15. Whole cents would avoid it, and the README doesn't say so.
+3. **A correction whose time differs at all is counted beside its record.** Record 1 is 100 at hour 1. A version of 40 with the same ID, dated a second later, makes the sum 140, with no warning. A history without IDs that is loaded twice also counts twice, so one order of 100 sums to 200.
+4. **A withdrawal and a version that arrived together are decided by their order in the answer.** Record 1 is 100, and both it and its withdrawal arrived at hour 1. The sum is 0 in that order, and 100 in the other. The README gives this rule, but also says that a lookup may answer "in any order". It matters if arrivals are dated by the day or by the batch.
+5. **A correction with no arrival time leaks into the past if its record has none either.** Record 1 is 100 at hour 1, and is corrected to 40 at hour 9. With that arrival time the sum at hour 2 is 100, and without it, 40.
+6. **A row that's computed alone is never filled.** With a rate of 0.25 at hour 1, the gap at hour 2 is 0.25 in a table of both hours, and missing in a table of hour 2 alone. So a model that's trained on a filled table meets gaps when it's served a row at a time.
+7. **A long window takes minutes, even with `search`.** A 30-day sum over records a minute apart, at 100,000 label times, took 31 s, or 233 s if the records have IDs. The README's times stop at a window of 1,440 values, or 60 with IDs.
