@@ -1,7 +1,7 @@
 # Notes
 
 ## Open questions about the spec
-- **May a gap be filled from later rows?** The ticket on filling averages "other rows of the same call". A later row holds values from after the gap's cutoffs, so using it would break rules 2 and 7, which the ticket doesn't lift. So a gap's average only takes rows whose label time is at or before its own, and a gap that comes before every real value stays missing. If "rate" is missing, 0.25, missing and 0.75 at hours 0 to 3, it's filled as missing, 0.25, 0.25 and 0.75, and not with 0.5 twice. All of the ticket's cases come out as written. A trainer that refuses gaps still needs those first rows dropped.
+None.
 
 ## Rules that must always hold
 1. Each lookup's cutoff is exactly my label time minus the delays along the chain that led to it, including those at both ends.
@@ -11,7 +11,7 @@
 5. The report shows the cutoffs that were really used, and a real chain for each.
 6. A lookup can't change my stored history or my definitions.
 7. Nothing that arrived after a lookup's known-by time affects its value. That time is its cutoff plus its raw feature's own delay. So adding records, corrections or withdrawals that arrived after a label time never changes that row.
-8. A record counts at most once in a value, as its newest version known by then, and not at all if that is a withdrawal. Observations with the same source, time and ID are versions of one record. A filled value is an average of rows as each was known, so a record that was since corrected or withdrawn still counts through those rows, as the ticket's case of a withdrawn price asks.
+8. A record counts at most once in a value, as its newest version known by then, and not at all if that is a withdrawal. Observations with the same source, time and ID are versions of one record. A filled value is an average of rows as each was known, so a record that was since corrected or withdrawn still counts through those rows.
 9. Filling never changes a value that wasn't missing, or a column that I didn't name.
 10. The order in which I give the label times doesn't change any row's values.
 
