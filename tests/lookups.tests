@@ -1,0 +1,35 @@
+// Checks the README's plain and fast lookups, on histories as callers store them.
+import cutoffs { Feature, Observation, Plan }
+import ./helpers { hour }
+
+// The latest order and a day's sum of orders at these hours, which both lookups have to agree on.
+fn last_and_sum(orders: [Observation], hours: [Int]) -> List<List<F64?>> {
+  plan = Plan.new([
+    Feature.latest("latest", "orders", 0s),
+    Feature.rolling_sum("sales", "orders", 24h, 0s),
+    Feature.lagged("last", "latest", 0s),
+    Feature.lagged("sum", "sales", 0s),
+  ])
+
+  table = plan.compute(hours.map(hour), request => orders.filter(each => request.includes(each)))
+  expect plan.compute(hours.map(hour), request => request.search(orders)) == table
+  table.rows.map(row => row.values)
+}
+
+test "a history may be stored newest first" {
+  orders = [3, 2, 1].map(n => Observation { at: hour(n), value: F64(n) })
+  expect last_and_sum(orders, [1, 2, 3]) == [[1.0, 1.0], [2.0, 3.0], [3.0, 6.0]]
+}
+
+test "versions may be stored in any order, and of a tie the one stored later is newer" {
+  orders = [
+    Observation.withdrawal(hour(2), 2, arrived_at: hour(5)),
+    Observation { at: hour(1), value: 7.0 },
+    Observation { at: hour(2), value: 20.0, id: 2, arrived_at: hour(2) },
+    Observation { at: hour(1), value: 8.0 },
+    Observation { at: hour(2), value: 25.0, id: 2, arrived_at: hour(7) },
+  ]
+
+  expect last_and_sum(orders, [1, 2, 5, 7])
+    == [[8.0, 15.0], [20.0, 35.0], [8.0, 15.0], [25.0, 40.0]]
+}
