@@ -15,8 +15,7 @@ fn withdrawal(id: Int, at: Int, arrival: Int) -> Observation {
 fn column_of(raw: Feature, history: [Observation], hours: [Int]) -> List<F64?>? {
   plan = Plan.new([raw, Feature.lagged("column", raw.name, 0s)])
   table = plan.compute(hours.map(hour), request => history.filter(each => request.includes(each)))
-  sorted = history.sorted_by(each => each.at)
-  expect plan.compute(hours.map(hour), request => request.search(sorted)) == table
+  expect plan.compute(hours.map(hour), request => request.search(history)) == table
   table.column("column")
 }
 

@@ -58,9 +58,9 @@ fn World.lookup(self, request: Request) -> List<Observation> {
   })
 }
 
-// The README's fast lookup.
+// The README's fast lookup, on the events in the order that they were drawn.
 fn World.fast_lookup(self, request: Request) -> List<Observation> {
-  request.search(@history(request.source).sorted_by(each => each.at))
+  request.search(@history(request.source))
 }
 
 // This returns as little as the request allows, by choosing among the versions itself.
