@@ -14,6 +14,7 @@ None.
 8. A record counts at most once in a value, as its newest version known by then, and not at all if that is a withdrawal. Observations with the same source, time and ID are versions of one record. A filled value is an average of rows as each was known, so a record that was since corrected or withdrawn still counts through those rows.
 9. Filling never changes a value that wasn't missing, or a column that I didn't name.
 10. The order in which I give the label times doesn't change any row's values.
+11. The fast lookup gives the same table as the plain one, for any history in any order.
 
 ## Other rules
 - Of a source's observations with the same time, the later arrival is newer, and one with no arrival time is older than any that has one. If they still tie, the one that's later in the lookup's answer is newer.

@@ -9,6 +9,7 @@ import ./src/catalog { Catalog, catalog_has_no_cycle, has_fault }
 import ./src/chains { has_no_cycle, leads_to, leads_to_raw, total_delay }
 import ./src/features
 import ./src/filling { fill_gaps, is_filling_of }
+import ./src/index
 import ./src/lookups { call_lookup, has_lookup_gone_wrong, read_raw }
 import ./src/observations
 import ./src/report { is_true_to, reports_every_chain }
@@ -26,6 +27,7 @@ pub type Derived = features.Derived
 
 pub type Request = lookups.Request
 pub type Observation = observations.Observation
+pub type HistoryIndex = index.HistoryIndex
 
 pub type Trace = report.Trace
 pub type Link = report.Link

@@ -33,30 +33,6 @@ pub fn Request.includes(self, observation: Observation) -> Bool {
   @covers(observation.at) and observation.arrival_after(@known_by) is none
 }
 
-// Returns what the request needs from a source's history, which has to be sorted by time. It gives
-// the same value as filtering by `includes` does, without reading the whole history.
-pub fn Request.search(self, sorted: [Observation]) -> List<Observation> {
-  claim every observation in result { @includes(observation) }
-  claim if not @is_latest_only and sorted.sorted((a, b) => a.at < b.at) {
-    identical(result, sorted.filter(each => @includes(each)))
-  }
-
-  past = sorted[..sorted.partition_point(each => each.at <= @cutoff)]
-  var rest = past[past.partition_point(each => not @covers(each.at))..]
-  if not @is_latest_only { return rest.filter(each => @includes(each)) }
-
-  // A record's versions share one time, so this goes back a time at a step until a record remains.
-  while rest.last() is some(last) {
-    var start = rest.size - 1
-    while start > 0 and rest[start - 1].at == last.at { start -= 1 }
-    versions = rest[start..].filter(each => @includes(each))
-    if not current_versions(versions).is_empty() { return versions }
-    rest = rest[..start]
-  }
-
-  []
-}
-
 // A lookup returned a value from after its cutoff.
 pub data FutureValue { source: Text, cutoff: Moment, at: Moment }
 

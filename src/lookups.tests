@@ -87,16 +87,3 @@ test "a request includes what's in its window, if it had arrived by the known-by
   outside = Observation { at: each(hour(7), hour(9) + 1us), value: 1.0, arrived_at: hour(8) }
   expect not request.includes(outside)
 }
-
-test "a search for the latest value stops at the newest time that has a record left" {
-  kept = [Observation { at: hour(2), value: 2.0, id: 1 }, Observation.withdrawal(hour(2), 2)]
-  sorted = history([(1, 1.0)]) + kept + [
-    Observation { at: hour(3), value: 3.0, id: 1 },
-    Observation.withdrawal(hour(3), 1),
-    Observation { at: hour(4), value: 4.0, arrived_at: hour(11) },
-    Observation { at: hour(10), value: 5.0 },
-  ]
-
-  expect request_for(price(), hour(9), hour(10)).search(sorted) == kept
-  expect request_for(price(), hour(0), hour(10)).search(sorted).is_empty()
-}

@@ -1,6 +1,6 @@
 // Runs the built package on many label times, on a very long chain, on a very wide feature, on
 // windows that are full of versions and on a column that's full of gaps.
-import cutoffs { Feature, Observation, Plan, Request }
+import cutoffs { Feature, HistoryIndex, Observation, Plan, Request }
 
 data WrongAnswer { check: Text }
 
@@ -12,6 +12,10 @@ fn minute(n: Int) -> Moment { Moment.epoch() + n * 1m }
 
 fn clock(request: Request) -> List<Observation> {
   [Observation { at: request.cutoff, value: F64((request.cutoff - minute(0)) / 1m) }]
+}
+
+fn history_of(source: Str, observations: [Observation]) -> Map<Text, List<Observation>> {
+  Map.of_pairs([(copy source, copy observations)])
 }
 
 fn many_label_times() {
@@ -81,7 +85,8 @@ fn many_latest_values() {
   })
 
   plan = Plan.new([Feature.latest("price", "prices", 0s), Feature.lagged("column", "price", 0s)])
-  table = plan.compute(List.filled_by(count, minute), request => request.search(history))
+  index = HistoryIndex.new(history_of("prices", history))
+  table = plan.compute(List.filled_by(count, minute), request => index.search(request))
   for n, row in table.rows { verify("each latest price", row.values == [F64(n - n % 2)]) }
 }
 
@@ -96,11 +101,11 @@ fn verify_window(check: Str, history: [Observation], sum: F64, latest: F64?) {
     Feature.lagged("latest", "price", 0s),
   ])
 
-  sorted = history.sorted_by(each => each.at)
   labels = [minute(version_count - 1)]
   start = Clock.monotonic()
   plain = plan.compute(labels, request => history.filter(each => request.includes(each)))
-  fast = plan.compute(labels, request => request.search(sorted))
+  index = HistoryIndex.new(history_of("orders", history))
+  fast = plan.compute(labels, request => index.search(request))
   verify("{check}, in under a second", Clock.monotonic() - start < 1s)
   verify(check, plain.rows[0].values == [some(sum), latest] and fast == plain)
 }

@@ -11,7 +11,7 @@ status=0
 # Writes a program whose lookup begins with the line $1, and whose formula begins with $2.
 write_program() {
   cat > "$folder/caller.stet" <<PROGRAM
-import cutoffs { Feature, Observation, Plan }
+import cutoffs { Feature, HistoryIndex, Observation, Plan }
 import io
 import web
 
@@ -39,9 +39,9 @@ fn main() {
   history.push(Observation { at: Moment.epoch(), value: 1.0 })
   plan = Plan.new(definitions)
   with Store = edit memory {
-    _ = plan.compute([Moment.epoch() + 1h], _ => {
+    _ = plan.compute([Moment.epoch() + 1h], request => {
       $1
-      history
+      history.filter(each => request.includes(each))
     })
   }
 }
@@ -76,5 +76,11 @@ expect effect-not-allowed '_ = web.send("http://127.0.0.1/history", web.Request 
 
 # A formula that could read would get round its cutoff.
 expect effect-not-allowed '' '_ = Store.count()'
+
+# The fast lookup takes no list on trust as sorted, and no index that has missed a late record.
+indexed='var stored = Map<Text, List<Observation>>(); index = HistoryIndex.new(stored)'
+expect accepted "$indexed; _ = index.search(request)"
+expect borrow-conflict "$indexed; stored[\"prices\"] = history; _ = index.search(request)"
+expect unknown-member '_ = request.search(history)'
 
 exit $status

@@ -1,6 +1,6 @@
 // Checks that a record counts once, as the newest version that was known.
-import cutoffs { Feature, FutureValue, LateArrival, Observation, Plan }
-import ./helpers { digits, hour }
+import cutoffs { Feature, FutureValue, HistoryIndex, LateArrival, Observation, Plan, Raw }
+import ./helpers { digits, history_of, hour }
 
 fn version(id: Int, at: Int, value: F64, arrival: Int) -> Observation {
   Observation { at: hour(at), value, arrived_at: hour(arrival), id }
@@ -15,7 +15,9 @@ fn withdrawal(id: Int, at: Int, arrival: Int) -> Observation {
 fn column_of(raw: Feature, history: [Observation], hours: [Int]) -> List<F64?>? {
   plan = Plan.new([raw, Feature.lagged("column", raw.name, 0s)])
   table = plan.compute(hours.map(hour), request => history.filter(each => request.includes(each)))
-  expect plan.compute(hours.map(hour), request => request.search(history)) == table
+  :raw(Raw { source, .. }) = raw.rule else panic("the feature is raw")
+  index = HistoryIndex.new(history_of(source, history))
+  expect plan.compute(hours.map(hour), request => index.search(request)) == table
   table.column("column")
 }
 

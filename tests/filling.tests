@@ -1,6 +1,6 @@
 // Checks that the columns which are named have their gaps filled, and that nothing else changes.
-import cutoffs { Feature, FillError, FutureValue, Observation, Plan, Request, Table }
-import ./helpers { QuietSpy, Spy, hour }
+import cutoffs { Feature, FillError, FutureValue, HistoryIndex, Observation, Plan, Request, Table }
+import ./helpers { QuietSpy, Spy, history_of, hour }
 
 fn shop(request: Request) -> List<Observation> {
   values: List<(Int, F64)> = if request.source == "orders" {
@@ -76,7 +76,8 @@ test "each column has its own average" {
 
 fn filled_prices(history: [Observation], hours: [Int]) -> List<F64?> {
   plan = Plan.new([Feature.latest("latest", "prices", 0s), Feature.lagged("price", "latest", 0s)])
-  table = plan.compute_filled(hours.map(hour), ["price"], request => request.search(history))
+  index = HistoryIndex.new(history_of("prices", history))
+  table = plan.compute_filled(hours.map(hour), ["price"], request => index.search(request))
   table.rows.map(row => row.values[0])
 }
 

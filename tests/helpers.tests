@@ -7,6 +7,11 @@ pub fn clock(request: Request) -> List<Observation> {
   [Observation { at: request.cutoff, value: (request.cutoff - hour(0)).float_seconds() / 3600.0 }]
 }
 
+// A history with just one source.
+pub fn history_of(source: Str, observations: [Observation]) -> Map<Text, List<Observation>> {
+  Map.of_pairs([(copy source, copy observations)])
+}
+
 // The README's example.
 pub fn refund_rate() -> List<Feature> {
   [

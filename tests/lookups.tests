@@ -1,6 +1,6 @@
 // Checks the README's plain and fast lookups, on histories as callers store them.
-import cutoffs { Feature, Observation, Plan }
-import ./helpers { hour }
+import cutoffs { Feature, HistoryIndex, Observation, Plan }
+import ./helpers { history_of, hour }
 
 // The latest order and a day's sum of orders at these hours, which both lookups have to agree on.
 fn last_and_sum(orders: [Observation], hours: [Int]) -> List<List<F64?>> {
@@ -12,7 +12,8 @@ fn last_and_sum(orders: [Observation], hours: [Int]) -> List<List<F64?>> {
   ])
 
   table = plan.compute(hours.map(hour), request => orders.filter(each => request.includes(each)))
-  expect plan.compute(hours.map(hour), request => request.search(orders)) == table
+  index = HistoryIndex.new(history_of("orders", orders))
+  expect plan.compute(hours.map(hour), request => index.search(request)) == table
   table.rows.map(row => row.values)
 }
 

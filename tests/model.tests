@@ -1,6 +1,6 @@
 // Compares the package with a slow model that follows the spec's words, on generated definitions.
-import cutoffs { Feature, Observation, Plan, Request }
-import ./helpers { QuietSpy, Spy, digits, hour }
+import cutoffs { Feature, HistoryIndex, Observation, Plan, Request }
+import ./helpers { QuietSpy, Spy, digits, history_of, hour }
 
 // The numbers are small so that chains meet, and values fall on cutoffs and on windows' edges.
 type Hours = Int where 0 <= it <= 3
@@ -60,7 +60,7 @@ fn World.lookup(self, request: Request) -> List<Observation> {
 
 // The README's fast lookup, on the events in the order that they were drawn.
 fn World.fast_lookup(self, request: Request) -> List<Observation> {
-  request.search(@history(request.source))
+  HistoryIndex.new(history_of(request.source, @history(request.source))).search(request)
 }
 
 // This returns as little as the request allows, by choosing among the versions itself.
