@@ -1,6 +1,7 @@
 #!/bin/sh
-# Checks that a caller's code can read history, and can't change it or the definitions. The
-# compiler is what refuses, so each case is a small program that has to be rejected.
+# Checks that a caller's code can read history, and can't change it or the definitions, and
+# that it can't misuse the fast lookup or a withdrawal. The compiler is what refuses, so each case
+# is a small program that has to be rejected.
 set -eu
 
 mkdir -p tmp
@@ -82,5 +83,11 @@ indexed='var stored = Map<Text, List<Observation>>(); index = HistoryIndex.new(s
 expect accepted "$indexed; _ = index.search(request)"
 expect borrow-conflict "$indexed; stored[\"prices\"] = history; _ = index.search(request)"
 expect unknown-member '_ = request.search(history)'
+
+# Nobody could tell when a withdrawal with no arrival time took effect.
+expect accepted '_ = Observation.withdrawal(Moment.epoch(), 1, Moment.epoch())'
+expect arg-count '_ = Observation.withdrawal(Moment.epoch(), 1)'
+expect type-mismatch '_ = Observation.withdrawal(Moment.epoch(), 1, none)'
+expect unproved '_ = Observation { at: Moment.epoch(), value: 0.0, id: 1, is_withdrawal: true }'
 
 exit $status

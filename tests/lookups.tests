@@ -34,3 +34,17 @@ test "versions may be stored in any order, and of a tie the one stored later is 
   expect last_and_sum(orders, [1, 2, 5, 7])
     == [[8.0, 15.0], [20.0, 35.0], [8.0, 15.0], [25.0, 40.0]]
 }
+
+test "a withdrawal counts from when it arrived, and a correction with no arrival time never does" {
+  record = Observation { at: hour(1), value: 10.0, id: 1, arrived_at: hour(1) }
+  withdrawal = Observation.withdrawal(hour(1), 1, arrived_at: hour(3))
+  expect last_and_sum([record, withdrawal], [2, 5]) == [[10.0, 10.0], [none, 0.0]]
+
+  correction = Observation { at: hour(1), value: 20.0, id: 1 }
+  expect last_and_sum([record, correction], [2, 5]) == [[10.0, 10.0], [10.0, 10.0]]
+}
+
+test "a correction with no arrival time rewrites the past, if its record has none either" {
+  versions = [10.0, 20.0].map(value => Observation { at: hour(1), value, id: 1 })
+  expect last_and_sum(versions, [1, 5]) == [[20.0, 20.0], [20.0, 20.0]]
+}
