@@ -10,7 +10,7 @@ pub data Observation {
   id: Int? = none,
   // If this is true, the observation cancels its record, and `value` isn't used.
   is_withdrawal: Bool = false,
-} where id is not none or not is_withdrawal
+} where not is_withdrawal or (id is not none and arrived_at is not none)
 
 // Cancels the record that has this time and ID, until a newer version restores it.
 pub fn Observation.withdrawal(at: Moment, id: Int, arrived_at: Moment? = none) -> Observation {
