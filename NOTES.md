@@ -15,6 +15,7 @@ None.
 9. Filling never changes a value that wasn't missing, or a column that I didn't name.
 10. The order in which I give the label times doesn't change any row's values.
 11. The fast lookup gives the same table as the plain one, for any history in any order.
+12. Every withdrawal has an ID and an arrival time.
 
 ## Other rules
 - Of a source's observations with the same time, the later arrival is newer, and one with no arrival time is older than any that has one. If they still tie, the one that's later in the lookup's answer is newer.
@@ -22,7 +23,7 @@ None.
 - A value at the cutoff counts, and so does one that arrived at the known-by time.
 - Values that are older than a window are ignored, so a lookup may return more of the past than it was asked for.
 - An answer fails the call if any observation in it is from after the cutoff or arrived after the known-by time, even a withdrawal or one that's older than the window. The failure names the answer's first from after the cutoff, or else its first late arrival.
-- A withdrawal's `value` is never used, and making a withdrawal with no ID panics.
+- A withdrawal's `value` is never used.
 - A `Request` that a program builds without a known-by time accepts every arrival. So to compare one with a real request by `==`, give it `known_by`.
 - NaN and infinities aren't treated as missing. They pass through sums and ratios as floats do.
 - A rolling sum is rounded once, so it doesn't depend on the order of its values.

@@ -5,11 +5,14 @@ fn latest_by(cutoff: Moment) -> Request {
 }
 
 test "a search for the latest value stops at the newest time that has a record left" {
-  kept = [Observation { at: hour(2), value: 2.0, id: 1 }, Observation.withdrawal(hour(2), 2)]
+  kept = [
+    Observation { at: hour(2), value: 2.0, id: 1 },
+    Observation.withdrawal(hour(2), 2, hour(2)),
+  ]
   timeline = Timeline.new(
     [Observation { at: hour(1), value: 1.0 }] + kept + [
       Observation { at: hour(3), value: 3.0, id: 1 },
-      Observation.withdrawal(hour(3), 1),
+      Observation.withdrawal(hour(3), 1, hour(3)),
       Observation { at: hour(4), value: 4.0, arrived_at: hour(11) },
       Observation { at: hour(10), value: 5.0 },
     ]

@@ -8,12 +8,13 @@ pub data Observation {
   arrived_at: Moment? = none,
   // Observations with the same source, time and ID are versions of one record.
   id: Int? = none,
-  // If this is true, the observation cancels its record, and `value` isn't used.
+  // If this is true, the observation cancels its record, and `value` isn't used. It needs an
+  // arrival time, or nobody could tell when the record stopped counting.
   is_withdrawal: Bool = false,
 } where not is_withdrawal or (id is not none and arrived_at is not none)
 
 // Cancels the record that has this time and ID, until a newer version restores it.
-pub fn Observation.withdrawal(at: Moment, id: Int, arrived_at: Moment? = none) -> Observation {
+pub fn Observation.withdrawal(at: Moment, id: Int, arrived_at: Moment) -> Observation {
   claim result.is_withdrawal and result.at == at and result.id == id
   claim result.arrived_at == arrived_at
 

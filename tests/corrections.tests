@@ -93,8 +93,9 @@ test "of versions that tie the later in the answer counts, and no arrival time i
   expect sales_at_twenty([version(1, 10, 100.0, 12), version(1, 10, 40.0, 12)]) == 40.0
   undated = Observation { at: hour(10), value: 100.0, id: 1 }
   expect sales_at_twenty([version(1, 10, 40.0, 9), undated]) == 40.0
-  expect sales_at_twenty([undated, Observation.withdrawal(hour(10), 1)]) == 0.0
-  expect sales_at_twenty([Observation.withdrawal(hour(10), 1), undated]) == 100.0
+  expect sales_at_twenty([withdrawal(1, 10, 9), undated]) == 0.0
+  expect sales_at_twenty([version(1, 10, 100.0, 12), withdrawal(1, 10, 12)]) == 0.0
+  expect sales_at_twenty([withdrawal(1, 10, 12), version(1, 10, 100.0, 12)]) == 100.0
 }
 
 test "a corrected record takes its place from the version that counts" {

@@ -13,7 +13,9 @@ data Sketch { kind: Kind, delay: Hours }
 
 type Id = Int where 0 <= it <= 1
 type Role = plain | version(Id) | withdrawal(Id)
+
 data Event { source: Source, at: Time, value: u8, arrival: Time?, role: Role }
+  where arrival is not none or role is not :withdrawal(_)
 
 data World { drawn: List<Sketch>, is_reversed: Bool, events: List<Event> } where drawn.size <= 9
 
@@ -43,7 +45,7 @@ fn Event.observation(self) -> Observation {
   match @role {
     :plain => Observation { at: hour(@at), value: F64(@value), arrived_at }
     :version(id) => Observation { at: hour(@at), value: F64(@value), arrived_at, id }
-    :withdrawal(id) => Observation.withdrawal(hour(@at), id, arrived_at)
+    :withdrawal(id) => Observation.withdrawal(hour(@at), id, arrived_at else panic("it has one"))
   }
 }
 
@@ -152,6 +154,8 @@ fn expect_no_leak(world: World, label: Int) {
 
 // Events that are crowded into four hours, so that most records have several versions.
 data Revision { at: Hours, arrival: Hours?, role: Role }
+  where arrival is not none or role is not :withdrawal(_)
+
 data Crowd { revisions: List<Revision>, raw_delay: Hours, lag: Hours } where revisions.size <= 14
 
 // Its columns are a latest value and a sum, and no two events in a row have the same value.
