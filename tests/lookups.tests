@@ -2,7 +2,18 @@
 import cutoffs { Feature, HistoryIndex, Observation, Plan }
 import ./helpers { history_of, hour }
 
-// The latest order and a day's sum of orders at these hours, which both lookups have to agree on.
+// The values of each row at these hours, which both lookups have to agree on.
+fn rows_of(plan: Plan, history: Map<Text, List<Observation>>, hours: [Int]) -> List<List<F64?>> {
+  table = plan.compute(hours.map(hour), request => {
+    history[request.source].filter(observation => request.includes(observation))
+  })
+
+  index = HistoryIndex.new(history)
+  expect plan.compute(hours.map(hour), request => index.search(request)) == table
+  table.rows.map(row => row.values)
+}
+
+// The latest order and a day's sum of orders.
 fn last_and_sum(orders: [Observation], hours: [Int]) -> List<List<F64?>> {
   plan = Plan.new([
     Feature.latest("latest", "orders", 0s),
@@ -11,10 +22,7 @@ fn last_and_sum(orders: [Observation], hours: [Int]) -> List<List<F64?>> {
     Feature.lagged("sum", "sales", 0s),
   ])
 
-  table = plan.compute(hours.map(hour), request => orders.filter(each => request.includes(each)))
-  index = HistoryIndex.new(history_of("orders", orders))
-  expect plan.compute(hours.map(hour), request => index.search(request)) == table
-  table.rows.map(row => row.values)
+  rows_of(plan, history_of("orders", orders), hours)
 }
 
 test "a history may be stored newest first" {
@@ -47,4 +55,17 @@ test "a withdrawal counts from when it arrived, and a correction with no arrival
 test "a correction with no arrival time rewrites the past, if its record has none either" {
   versions = [10.0, 20.0].map(value => Observation { at: hour(1), value, id: 1 })
   expect last_and_sum(versions, [1, 5]) == [[20.0, 20.0], [20.0, 20.0]]
+}
+
+test "a source with nothing stored has an empty history" {
+  plan = Plan.new([
+    Feature.rolling_sum("refunded", "refunds", 24h, 0s),
+    Feature.rolling_sum("sum", "orders", 24h, 0s),
+    Feature.latest("refund", "refunds", 0s),
+    Feature.ratio("rate", "refunded", "sum", 0s),
+    Feature.lagged("last_refund", "refund", 0s),
+  ])
+
+  history = history_of("orders", [Observation { at: hour(1), value: 100.0 }])
+  expect rows_of(plan, history, [2]) == [[0.0, none]]
 }
