@@ -1,6 +1,6 @@
 // Compares the package with a slow model that follows the spec's words, on generated definitions.
 import cutoffs { Feature, HistoryIndex, Observation, Plan, Request }
-import ./helpers { QuietSpy, Spy, digits, history_of, hour }
+import ./helpers { QuietSpy, Spy, digits, hour }
 
 // The numbers are small so that chains meet, and values fall on cutoffs and on windows' edges.
 type Hours = Int where 0 <= it <= 3
@@ -60,9 +60,15 @@ fn World.lookup(self, request: Request) -> List<Observation> {
   })
 }
 
-// The README's fast lookup, on the events in the order that they were drawn.
+// The README's fast lookup, on the events in the order that they were drawn. Nothing is stored for
+// a source that has none.
 fn World.fast_lookup(self, request: Request) -> List<Observation> {
-  HistoryIndex.new(history_of(request.source, @history(request.source))).search(request)
+  var stored = Map<Text, List<Observation>>()
+  for event in @events {
+    stored.get_or_insert(event.source.name, []).push(event.observation())
+  }
+
+  HistoryIndex.new(stored).search(request)
 }
 
 // This returns as little as the request allows, by choosing among the versions itself.
