@@ -36,7 +36,7 @@ fn main() {
 
   history = stored_history()
   table = plan.compute([january(2, 0), january(3, 0), january(4, 0)], request => {
-    history[request.source].filter(observation => request.includes(observation))
+    (history.get(request.source) else []).filter(observation => request.includes(observation))
   })
 
   Console.print("label_time,{table.columns.join(",")}")

@@ -20,11 +20,12 @@ pub fn HistoryIndex.new(stored: Map<Text, List<Observation>>) -> HistoryIndex {
 }
 
 // Returns what the request needs. It gives the same value as filtering the source's history by
-// `includes` does, without reading all of it.
+// `includes` does, without reading all of it. A source with nothing stored has an empty history.
 pub fn HistoryIndex.search(self, request: Request) -> List<Observation> {
   claim every observation in result { request.includes(observation) }
 
-  @timelines[request.source].search(request)
+  timeline = @timelines.get(request.source) else return []
+  timeline.search(request)
 }
 
 fn Timeline.new(stored: [Observation]) -> Timeline {

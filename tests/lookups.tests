@@ -5,7 +5,7 @@ import ./helpers { history_of, hour }
 // The values of each row at these hours, which both lookups have to agree on.
 fn rows_of(plan: Plan, history: Map<Text, List<Observation>>, hours: [Int]) -> List<List<F64?>> {
   table = plan.compute(hours.map(hour), request => {
-    history[request.source].filter(observation => request.includes(observation))
+    (history.get(request.source) else []).filter(observation => request.includes(observation))
   })
 
   index = HistoryIndex.new(history)
