@@ -24,6 +24,9 @@ pub fn HistoryIndex.new(stored: Map<Text, List<Observation>>) -> HistoryIndex {
 pub fn HistoryIndex.search(self, request: Request) -> List<Observation> {
   claim every observation in result { request.includes(observation) }
 
+  // However many records share a time, the package has just one to read for a latest value.
+  claim if request.is_latest_only { result.size <= 1 }
+
   timeline = @timelines.get(request.source) else return []
   timeline.search(request)
 }
@@ -34,6 +37,7 @@ fn Timeline.new(stored: [Observation]) -> Timeline {
 
 fn Timeline.search(self, request: Request) -> List<Observation> {
   claim every observation in result { request.includes(observation) }
+  claim if request.is_latest_only { result.size <= 1 }
   claim if not request.is_latest_only and @sorted.sorted((a, b) => a.at < b.at) {
     identical(result, @sorted.filter(each => request.includes(each)))
   }

@@ -64,7 +64,46 @@ fn arriving_through_the_day() {
   verify("with the odd orders withdrawn", orders, labels, 0s, n => F64(n - n % 2))
 }
 
+const shape_size = 300_000
+
+// Times a row for each minute of a history, and compares some of them with the plain lookup's.
+fn verify_shape(check: Str, order: fn(Int) -> Observation) {
+  // 7,919 has no factor in common with the size, so this stores each order once, out of order.
+  orders = List.filled_by(shape_size, n => order(n * 7919 % shape_size))
+  values = last_orders(check, orders, List.filled_by(shape_size, minute), 0s)
+  for row in 0..shape_size by 59_999 {
+    plain = plan_of_last(0s)
+      .compute([minute(row)], request => { orders.filter(each => request.includes(each)) })
+
+    if plain.rows[0].values != [values[row]] { fail WrongAnswer { check, row } }
+  }
+}
+
+type Naming = no_ids | own_ids | one_id
+
+fn Naming.id(self, n: Int) -> Int? {
+  match self {
+    :no_ids => none
+    :own_ids => n
+    :one_id => 0
+  }
+}
+
+fn shared_times() {
+  for crowd in [1000, shape_size] {
+    for naming in Naming.all {
+      for has_arrivals in [false, true] {
+        verify_shape("{crowd} at a time, {naming}, arrival times: {has_arrivals}", n => {
+          arrived_at = if has_arrivals { some(minute(n)) } else { none }
+          Observation { at: minute(n - n % crowd), value: F64(n), id: naming.id(n), arrived_at }
+        })
+      }
+    }
+  }
+}
+
 fn main() {
+  shared_times()
   dated_by_the_day()
   arriving_through_the_day()
 }
