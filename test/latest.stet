@@ -64,6 +64,23 @@ fn arriving_through_the_day() {
   verify("with the odd orders withdrawn", orders, labels, 0s, n => F64(n - n % 2))
 }
 
+fn late_orders(arrival: fn(Int) -> Int) -> List<Observation> {
+  List.filled_by(1_000_000, n => {
+    Observation { at: minute(n), value: F64(n), arrived_at: minute(arrival(n)), id: n }
+  })
+}
+
+fn arriving_late() {
+  labels = List.filled_by(1_000_000, minute)
+  month = 43_200
+  verify("30 days late", late_orders(n => n + month), labels, 0s, n => {
+    if n < month { none } else { F64(n - month) }
+  })
+
+  orders = late_orders(n => if n % 50_000 == 0 { n } else { labels.size })
+  verify("a few on time", orders, labels, 0s, n => F64(n - n % 50_000))
+}
+
 const shape_size = 300_000
 
 // Times a row for each minute of a history, and compares some of them with the plain lookup's.
@@ -103,6 +120,7 @@ fn shared_times() {
 }
 
 fn main() {
+  arriving_late()
   shared_times()
   dated_by_the_day()
   arriving_through_the_day()
