@@ -119,7 +119,41 @@ fn shared_times() {
   }
 }
 
+// How many minutes late each order is.
+type Lateness = all_at_the_end | newest_first | scattered | growing | in_batches | rarely_on_time
+
+fn Lateness.minutes(self, n: Int) -> Int {
+  match self {
+    :all_at_the_end => shape_size - n
+    :newest_first => shape_size - 2 * n
+    :scattered => n * 104_729 % shape_size
+    :growing => n
+    :in_batches => 50_000 - n % 50_000
+    :rarely_on_time => if n % 70_001 == 0 { 0 } else { shape_size }
+  }
+}
+
+fn late_records() {
+  for lateness in Lateness.all {
+    for crowd in [1, 10_000] {
+      verify_shape("{lateness}, {crowd} at a time", n => {
+        arrived_at = minute(n + lateness.minutes(n))
+        Observation { at: minute(n - n % crowd), value: F64(n), id: n, arrived_at }
+      })
+    }
+  }
+
+  // This is one withdrawn record and not a long run of them, however many versions it had.
+  verify_shape("a much corrected record that's withdrawn", n => {
+    if n == 0 { return Observation { at: minute(-1), value: 1.0 } }
+    is_withdrawal = n == shape_size / 2
+    arrived_at = minute(if n <= shape_size / 2 { n } else { shape_size + n })
+    Observation { at: minute(0), value: F64(n), id: 1, arrived_at, is_withdrawal }
+  })
+}
+
 fn main() {
+  late_records()
   arriving_late()
   shared_times()
   dated_by_the_day()
