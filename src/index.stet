@@ -1,6 +1,8 @@
 // The fast lookup, which searches a copy of the caller's history that it has put in order itself.
 import ./lookups { Request }
-import ./observations { Observation, current_versions }
+import ./observations { Observation }
+import ./span_tree { SpanTree }
+import ./spans { spans_of }
 
 // The history of each source, ready to be searched.
 pub type HistoryIndex {
@@ -10,7 +12,7 @@ pub type HistoryIndex {
 }
 
 // One source's observations, oldest first. Those that tie are in the order that they were stored.
-type Timeline { sorted: List<Observation> }
+type Timeline { sorted: List<Observation>, spans: SpanTree }
 
 // Indexes the observations of each source, which may be stored in any order.
 pub fn HistoryIndex.new(stored: Map<Text, List<Observation>>) -> HistoryIndex {
@@ -32,7 +34,9 @@ pub fn HistoryIndex.search(self, request: Request) -> List<Observation> {
 }
 
 fn Timeline.new(stored: [Observation]) -> Timeline {
-  Timeline { sorted: stored.sorted_by(each => each.order_key()) }
+  sorted = stored.sorted_by(each => each.order_key())
+  spans = SpanTree.new(spans_of(sorted))
+  Timeline { sorted, spans }
 }
 
 fn Timeline.search(self, request: Request) -> List<Observation> {
@@ -42,18 +46,12 @@ fn Timeline.search(self, request: Request) -> List<Observation> {
     identical(result, @sorted.filter(each => request.includes(each)))
   }
 
-  past = @sorted[..@sorted.partition_point(each => each.at <= request.cutoff)]
-  var rest = past[past.partition_point(each => not request.covers(each.at))..]
-  if not request.is_latest_only { return rest.filter(each => request.includes(each)) }
-
-  // A record's versions share one time, so this goes back a time at a step until a record remains.
-  while rest.last() is some(last) {
-    var start = rest.size - 1
-    while start > 0 and rest[start - 1].at == last.at { start -= 1 }
-    versions = rest[start..].filter(each => request.includes(each))
-    if not current_versions(versions).is_empty() { return versions }
-    rest = rest[..start]
+  end = @sorted.partition_point(each => each.at <= request.cutoff)
+  start = @sorted[..end].partition_point(each => not request.covers(each.at))
+  if not request.is_latest_only {
+    return @sorted[start..end].filter(each => request.includes(each))
   }
 
-  []
+  newest = @spans.find_last(start, end, request.known_by) else return []
+  [@sorted[newest]]
 }

@@ -4,7 +4,7 @@ fn latest_by(cutoff: Moment) -> Request {
   Request { source: "prices", cutoff, after: none, is_latest_only: true, known_by: hour(10) }
 }
 
-test "a search for the latest value stops at the newest time that has a record left" {
+test "a search for the latest value returns just the newest record that's left" {
   kept = [
     Observation { at: hour(2), value: 2.0, id: 1 },
     Observation.withdrawal(hour(2), 2, hour(2)),
@@ -18,6 +18,6 @@ test "a search for the latest value stops at the newest time that has a record l
     ]
   )
 
-  expect timeline.search(latest_by(hour(9))) == kept
+  expect timeline.search(latest_by(hour(9))) == [kept[0]]
   expect timeline.search(latest_by(hour(0))).is_empty()
 }
