@@ -1,8 +1,12 @@
 // The fast lookup, which searches a copy of the caller's history that it has put in order itself.
-import ./lookups { Request }
-import ./observations { Observation }
+part index_lemmas
+
+import ./features { Reading }
+import ./lookups { Request, is_read_from, is_window_of }
+import ./observations { Observation, counted, is_oldest_first }
+import ./sorting { in_order, sorting_keeps_filter }
 import ./span_tree { SpanTree }
-import ./spans { spans_of }
+import ./spans { are_spans_of, counts_by, spans_of }
 
 // The history of each source, ready to be searched.
 pub type HistoryIndex {
@@ -10,12 +14,20 @@ pub type HistoryIndex {
   stored: read Map<Text, List<Observation>>,
   timelines: Map<Text, Timeline>,
 }
+  claim every source, _ in @stored { @timelines.has(source) }
+  claim every source, timeline in @timelines {
+    @stored.get(source) is some(observations)
+      and identical(timeline.sorted[..], in_order(observations))
+  }
 
 // One source's observations, oldest first. Those that tie are in the order that they were stored.
 type Timeline { sorted: List<Observation>, spans: SpanTree }
+  claim is_oldest_first(@sorted) and are_spans_of(@sorted, @spans.spans())
 
 // Indexes the observations of each source, which may be stored in any order.
 pub fn HistoryIndex.new(stored: Map<Text, List<Observation>>) -> HistoryIndex {
+  claim identical(result.stored, stored)
+
   var timelines = Map<Text, Timeline>()
   for source, observations in stored { timelines[source] = Timeline.new(observations) }
   HistoryIndex { stored, timelines }
@@ -25,15 +37,51 @@ pub fn HistoryIndex.new(stored: Map<Text, List<Observation>>) -> HistoryIndex {
 // `includes` does, without reading all of it. A source with nothing stored has an empty history.
 pub fn HistoryIndex.search(self, request: Request) -> List<Observation> {
   claim every observation in result { request.includes(observation) }
+  claim identical(result[..], needed(request, in_order(plain_answer(@stored, request))))
 
   // However many records share a time, the package has just one to read for a latest value.
   claim if request.is_latest_only { result.size <= 1 }
 
   timeline = @timelines.get(request.source) else return []
+  proof sorting_keeps_filter(@stored[request.source], each => request.includes(each))
   timeline.search(request)
 }
 
+// Whichever lookup answers a raw feature's request, the feature has the same value.
+pub proof fn both_lookups_agree(
+  index: HistoryIndex,
+  request: Request,
+  reading: Reading,
+  plain: F64?,
+  fast: F64?,
+) {
+  require is_window_of(reading, request)
+  require is_read_from(reading, request.cutoff, plain_answer(index.stored, request), plain)
+  require is_read_from(reading, request.cutoff, index.search(request), fast)
+  claim identical(fast, plain)
+
+  answer = plain_answer(index.stored, request)
+  if request.is_latest_only {
+    latest_values_agree(answer, plain, fast)
+  } else {
+    windows_agree(request, reading, answer, plain, fast)
+  }
+}
+
+// What the README's plain lookup returns.
+pub spec fn plain_answer(stored: Map<Text, List<Observation>>, request: Request) -> [Observation] {
+  observations = stored.get(request.source) else return []
+  observations.filter(each => request.includes(each))
+}
+
+// A window needs all of an answer that's oldest first, and a latest value its last that counts.
+pub spec fn needed(request: Request, answer: [Observation]) -> [Observation] {
+  if request.is_latest_only { counted(answer).last_items(1) } else { answer }
+}
+
 fn Timeline.new(stored: [Observation]) -> Timeline {
+  claim identical(result.sorted[..], in_order(stored))
+
   sorted = stored.sorted_by(each => each.order_key())
   spans = SpanTree.new(spans_of(sorted))
   Timeline { sorted, spans }
@@ -41,17 +89,26 @@ fn Timeline.new(stored: [Observation]) -> Timeline {
 
 fn Timeline.search(self, request: Request) -> List<Observation> {
   claim every observation in result { request.includes(observation) }
-  claim if request.is_latest_only { result.size <= 1 }
-  claim if not request.is_latest_only and @sorted.sorted((a, b) => a.at < b.at) {
-    identical(result, @sorted.filter(each => request.includes(each)))
-  }
+  claim identical(result[..], needed(request, @sorted.filter(each => request.includes(each))))
 
   end = @sorted.partition_point(each => each.at <= request.cutoff)
   start = @sorted[..end].partition_point(each => not request.covers(each.at))
+  prove every i, each in @sorted { request.covers(each.at) == (start <= i < end) }
   if not request.is_latest_only {
     return @sorted[start..end].filter(each => request.includes(each))
   }
 
-  newest = @spans.find_last(start, end, request.known_by) else return []
+  found = @spans.find_last(start, end, request.known_by)
+  prove every i in 0..@sorted.size {
+    counts_for(@sorted, request, i)
+      == (start <= i < end and @spans.spans()[i].has(request.known_by))
+  }
+
+  proof last_that_counts(@sorted, request, found)
+  newest = found else return []
   [@sorted[newest]]
+}
+
+spec fn counts_for(sorted: [Observation], request: Request, i: Int) -> Bool {
+  counts_by(sorted, i, request.known_by) and request.covers(sorted[i].at)
 }

@@ -1,6 +1,6 @@
 // Asks the caller's lookup for a source's history, and turns the answer into a raw feature's value.
 import ./features { Raw, Reading }
-import ./observations { Observation, counted, current_versions, is_newer_at }
+import ./observations { Observation, counted, current_versions, is_late, is_newer_at }
 
 const last_moment = Moment.checked_from_micros(1 << 59) else panic("it's in range")
 
@@ -76,16 +76,12 @@ spec fn was_all_known(request: Request, answer: [Observation]) -> Bool {
   }
 }
 
-spec fn is_late(observation: Observation, known_by: Moment) -> Bool {
-  observation.arrived_at is some(arrival) and arrival > known_by
-}
-
 // Whether the request asks for just what a raw feature needs at its cutoff.
 spec fn asks_for(raw: Raw, request: Request) -> Bool {
   request.source == raw.source and is_window_of(raw.reading, request)
 }
 
-spec fn is_window_of(reading: Reading, request: Request) -> Bool {
+pub spec fn is_window_of(reading: Reading, request: Request) -> Bool {
   match reading {
     :latest => request.is_latest_only and request.after is none
     :rolling(rolling) => {
@@ -98,7 +94,12 @@ spec fn is_window_of(reading: Reading, request: Request) -> Bool {
 
 // Whether `value` is what a raw feature reads from a lookup's answer, which has nothing from after
 // the cutoff.
-spec fn is_read_from(reading: Reading, cutoff: Moment, answer: [Observation], value: F64?) -> Bool {
+pub spec fn is_read_from(
+  reading: Reading,
+  cutoff: Moment,
+  answer: [Observation],
+  value: F64?,
+) -> Bool {
   (every observation in answer { observation.at <= cutoff }) and match reading {
     :latest => is_newest(counted(answer), value)
     :rolling(rolling) => {
@@ -108,15 +109,15 @@ spec fn is_read_from(reading: Reading, cutoff: Moment, answer: [Observation], va
   }
 }
 
-spec fn in_window(answer: [Observation], cutoff: Moment, window: Duration) -> [Observation] {
+pub spec fn in_window(answer: [Observation], cutoff: Moment, window: Duration) -> [Observation] {
   answer.filter(each => cutoff.micros() - window.micros() < each.at.micros() <= cutoff.micros())
 }
 
-spec fn values_by_time(observations: [Observation]) -> [F64] {
+pub spec fn values_by_time(observations: [Observation]) -> [F64] {
   observations.sorted_by(each => each.order_key()).map(each => each.value)
 }
 
-spec fn is_newest(answer: [Observation], value: F64?) -> Bool {
+pub spec fn is_newest(answer: [Observation], value: F64?) -> Bool {
   if value is some(number) {
     any i, chosen in answer {
       identical(chosen.value, number)

@@ -27,6 +27,10 @@ pub fn Observation.arrival_after(self, known_by: Moment) -> Moment? {
   if arrival > known_by { arrival } else { none }
 }
 
+pub spec fn is_late(observation: Observation, known_by: Moment) -> Bool {
+  observation.arrived_at is some(arrival) and arrival > known_by
+}
+
 // Of two observations, the one with the greater key is newer. If they tie, it's the later one in
 // the lookup's answer.
 pub fn Observation.order_key(self) -> (Moment, Int) {
@@ -37,6 +41,10 @@ pub fn Observation.order_key(self) -> (Moment, Int) {
 pub spec fn is_older(a: Observation, b: Observation) -> Bool {
   if a.at != b.at { return a.at < b.at }
   b.arrived_at is some(later) and if a.arrived_at is some(earlier) { earlier < later } else { true }
+}
+
+pub spec fn is_oldest_first(history: [Observation]) -> Bool {
+  history.sorted((a, b) => a.order_key() < b.order_key())
 }
 
 // Whether the observation at position `i` is newer than the one at `j`.
@@ -57,13 +65,13 @@ pub spec fn counted(answer: [Observation]) -> [Observation] {
 }
 
 // Whether the observation at `i` has a value, and its record has no newer version.
-spec fn counts(answer: [Observation], i: Int) -> Bool {
+pub spec fn counts(answer: [Observation], i: Int) -> Bool {
   0 <= i < answer.size and not answer[i].is_withdrawal and every j in 0..answer.size {
     not (is_same_record(answer[j], answer[i]) and is_newer_at(answer, j, i))
   }
 }
 
-spec fn is_same_record(a: Observation, b: Observation) -> Bool {
+pub spec fn is_same_record(a: Observation, b: Observation) -> Bool {
   a.id is not none and a.id == b.id and a.at == b.at
 }
 

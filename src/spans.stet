@@ -1,5 +1,5 @@
 // When each observation of a sorted history counts, so that a search needn't choose among versions.
-import ./observations { Observation }
+import ./observations { Observation, is_late, is_oldest_first, is_same_record }
 
 // The known-by times, in microseconds, from `start` up to but not including `end`.
 pub data Span { start: Int, end: Int }
@@ -16,8 +16,16 @@ pub fn Span.hull(self, other: Span) -> Span {
 // Returns each observation's span, for a history that's oldest first. A value counts from its
 // arrival until its record's next version arrives, and a withdrawal never does.
 pub fn spans_of(sorted: [Observation]) -> List<Span> {
+  claim if is_oldest_first(sorted) { are_spans_of(sorted, result) }
+
   var spans = List.filled(sorted.size, no_time), next_arrivals = Map<(Moment, Int), Int>()
   for position, observation in reverse sorted {
+    invariant spans.size == sorted.size and every i in 0..position { spans[i] == no_time }
+    invariant if is_oldest_first(sorted) { has_first_arrivals(next_arrivals, sorted, position) }
+    invariant if is_oldest_first(sorted) {
+      every i in position..sorted.size { is_span_of(sorted, i, spans[i]) }
+    }
+
     (at, start) = observation.order_key()
     var end = Int.max_value()
     if observation.id is some(id) {
@@ -28,4 +36,41 @@ pub fn spans_of(sorted: [Observation]) -> List<Span> {
   }
 
   spans
+}
+
+pub spec fn are_spans_of(sorted: [Observation], spans: [Span]) -> Bool {
+  spans.size == sorted.size and every i, span in spans { is_span_of(sorted, i, span) }
+}
+
+spec fn is_span_of(sorted: [Observation], i: Int, span: Span) -> Bool {
+  every known_by: Moment { span.has(known_by) == counts_by(sorted, i, known_by) }
+}
+
+// Whether the observation at `i` has a value and has arrived, and no later version of it has.
+pub spec fn counts_by(sorted: [Observation], i: Int, known_by: Moment) -> Bool {
+  0 <= i < sorted.size
+    and not sorted[i].is_withdrawal
+    and not is_late(sorted[i], known_by)
+    and every j in i + 1..sorted.size {
+      if is_same_record(sorted[j], sorted[i]) { is_late(sorted[j], known_by) }
+    }
+}
+
+// Whether `arrivals` leads from each record to its first arrival, among those from `first` on.
+spec fn has_first_arrivals(
+  arrivals: Map<(Moment, Int), Int>,
+  sorted: [Observation],
+  first: Int,
+) -> Bool {
+  first >= 0
+    and (every record, arrival in arrivals {
+      any i in first..sorted.size {
+        sorted[i].id == record.1 and sorted[i].order_key() == (record.0, arrival)
+      }
+    })
+    and every i in first..sorted.size {
+      if sorted[i].id is some(id) {
+        arrivals.get((sorted[i].at, id)) is some(arrival) and arrival <= sorted[i].order_key().1
+      }
+    }
 }

@@ -1,0 +1,111 @@
+// The longer steps in the proofs of the index's claims.
+part of index
+
+import ./lookups { in_window, is_newest, values_by_time }
+import ./observations { counts, is_newer_at }
+import ./sorting { filter_by_positions, newest_comes_last, picked, sorting_keeps_counted }
+
+proof fn latest_values_agree(answer: [Observation], plain: F64?, fast: F64?) {
+  require answer.size <= Size.max_items()
+  require is_newest(counted(answer), plain)
+  require is_newest(counted(counted(in_order(answer)).last_items(1)), fast)
+  claim identical(fast, plain)
+
+  sorting_keeps_counted(answer)
+  current = counted(answer)
+  newest = counted(in_order(answer)).last_items(1)
+  prove every each in newest { not each.is_withdrawal }
+  prove every i in 0..newest.size { counts(newest, i) }
+  prove identical(counted(newest), newest)
+  newest_comes_last(current)
+}
+
+proof fn windows_agree(
+  request: Request,
+  reading: Reading,
+  answer: [Observation],
+  plain: F64?,
+  fast: F64?,
+) {
+  require answer.size <= Size.max_items()
+  require is_window_of(reading, request), not request.is_latest_only
+  require is_read_from(reading, request.cutoff, answer, plain)
+  require is_read_from(reading, request.cutoff, in_order(answer), fast)
+  claim identical(fast, plain)
+
+  :rolling(rolling) = reading else return
+  inside = in_window(answer, request.cutoff, rolling.window)
+  sorting_keeps_filter(
+    answer,
+    each => request.cutoff.micros() - rolling.window.micros()
+      < each.at.micros()
+      <= request.cutoff.micros(),
+  )
+  prove identical(in_window(in_order(answer), request.cutoff, rolling.window), in_order(inside))
+  sorting_keeps_counted(inside)
+  prove identical(in_order(in_order(counted(inside))), in_order(counted(inside)))
+  prove identical(values_by_time(counted(in_order(inside))), values_by_time(counted(inside)))
+}
+
+proof fn last_that_counts(sorted: [Observation], request: Request, found: Size?) {
+  require is_oldest_first(sorted), sorted.size <= Size.max_items()
+  require if found is some(last) { counts_for(sorted, request, last) }
+  require every i in 0..sorted.size {
+    if counts_for(sorted, request, i) { found is some(last) and i <= last }
+  }
+
+  claim identical(
+    counted(sorted.filter(each => request.includes(each))).last_items(1),
+    if found is some(last) { sorted[last..=last] } else { [] },
+  )
+
+  answer = sorted.filter(each => request.includes(each))
+  kept = range_list(0, sorted.size).filter(i => request.includes(sorted[i]))
+  filter_by_positions(sorted, each => request.includes(each))
+  prove every j in 0..kept.size {
+    every i in 0..j { kept[i] < kept[j] }
+  }
+
+  prove every i in 0..kept.size { counts(answer, i) == counts_for(sorted, request, kept[i]) } by {
+    counts_in_answer(sorted, request, kept, i)
+  }
+
+  counting = range_list(0, answer.size).filter(i => counts(answer, i))
+  prove every j in 0..counting.size {
+    every i in 0..j { counting[i] < counting[j] }
+  }
+
+  if found is some(last) {
+    prove kept.has(last)
+    place = kept.find(last) else return
+    prove counting.has(place)
+    prove counting.last() == place
+  } else {
+    prove counting.is_empty()
+  }
+}
+
+proof fn counts_in_answer(sorted: [Observation], request: Request, kept: [Int], i: Int) {
+  require is_oldest_first(sorted), 0 <= i < kept.size
+  require every j in kept { 0 <= j < sorted.size and request.includes(sorted[j]) }
+  require every j in 0..sorted.size {
+    if request.includes(sorted[j]) { kept.has(j) }
+  }
+
+  require every k in 0..kept.size {
+    every j in 0..k { kept[j] < kept[k] }
+  }
+
+  claim counts(picked(sorted, kept), i) == counts_for(sorted, request, kept[i])
+
+  answer = picked(sorted, kept)
+  prove every j in 0..kept.size { is_newer_at(answer, j, i) == (kept[j] > kept[i]) }
+  prove if counts_for(sorted, request, kept[i]) { counts(answer, i) }
+  prove every later in kept[i] + 1..sorted.size {
+    if request.includes(sorted[later]) {
+      kept.find(later) is some(j)
+        and identical(answer[j], sorted[later])
+        and is_newer_at(answer, j, i)
+    }
+  }
+}
