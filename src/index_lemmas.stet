@@ -12,12 +12,7 @@ proof fn latest_values_agree(answer: [Observation], plain: F64?, fast: F64?) {
   claim identical(fast, plain)
 
   sorting_keeps_counted(answer)
-  current = counted(answer)
-  newest = counted(in_order(answer)).last_items(1)
-  prove every each in newest { not each.is_withdrawal }
-  prove every i in 0..newest.size { counts(newest, i) }
-  prove identical(counted(newest), newest)
-  newest_comes_last(current)
+  newest_comes_last(counted(answer))
 }
 
 proof fn windows_agree(
@@ -97,15 +92,4 @@ proof fn counts_in_answer(sorted: [Observation], request: Request, kept: [Int], 
   }
 
   claim counts(picked(sorted, kept), i) == counts_for(sorted, request, kept[i])
-
-  answer = picked(sorted, kept)
-  prove every j in 0..kept.size { is_newer_at(answer, j, i) == (kept[j] > kept[i]) }
-  prove if counts_for(sorted, request, kept[i]) { counts(answer, i) }
-  prove every later in kept[i] + 1..sorted.size {
-    if request.includes(sorted[later]) {
-      kept.find(later) is some(j)
-        and identical(answer[j], sorted[later])
-        and is_newer_at(answer, j, i)
-    }
-  }
 }

@@ -17,11 +17,6 @@ pub proof fn sorting_keeps_filter(history: [Observation], is_kept: fn(Observatio
     i => is_kept(history[i]),
     i => 0 <= i < history.size and is_kept(history[i]),
   )
-  filter_same(
-    range_list(0, history.size),
-    i => is_kept(history[i]),
-    i => 0 <= i < history.size and is_kept(history[i]),
-  )
   sorting_a_part(history, i => 0 <= i < history.size and is_kept(history[i]))
 }
 
@@ -66,7 +61,6 @@ proof fn counts_alike(history: [Observation], sorted: [Observation], i: Int) {
     is_newer_at(sorted, j, i) == is_newer_at(history, from[j], from[i])
   }
 
-  prove if counts(history, from[i]) { counts(sorted, i) }
   prove every origin in 0..history.size {
     from.find(origin) is some(j)
       and identical(sorted[j], history[origin])
@@ -154,8 +148,6 @@ pub proof fn filter_by_positions<T: Exact>(items: [T], is_kept: fn(T) -> Bool) {
     picked(items, range_list(0, items.size).filter(i => is_kept(items[i]))),
   )
 
-  prove identical(picked(items, range_list(0, items.size)), items)
-
   filter_of_picked(items, range_list(0, items.size), is_kept)
 }
 
@@ -169,6 +161,5 @@ proof fn filter_of_picked<T: Exact>(items: [T], positions: [Int], is_kept: fn(T)
   last = positions.last() else return
   earlier = positions[..positions.size - 1]
   filter_of_picked(items, earlier, is_kept)
-  prove positions == earlier + [last]
   prove identical(picked(items, positions), picked(items, earlier) + [items[last]])
 }

@@ -57,8 +57,8 @@ pub fn SpanTree.find_last(self, start: Size, end: Size, time: Moment) -> Size? {
 
   var position = end - 1
   while position >= start {
-    invariant position < end
-      and every i in max(position + 1, start)..end { not @nodes[i].span.has(time) }
+    // No span that's been passed or skipped has the time.
+    invariant every i in max(position + 1, start)..end { not @nodes[i].span.has(time) }
 
     node = @nodes[position]
     if node.span.has(time) { return position }

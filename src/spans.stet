@@ -20,7 +20,6 @@ pub fn spans_of(sorted: [Observation]) -> List<Span> {
 
   var spans = List.filled(sorted.size, no_time), next_arrivals = Map<(Moment, Int), Int>()
   for position, observation in reverse sorted {
-    invariant spans.size == sorted.size and every i in 0..position { spans[i] == no_time }
     invariant if is_oldest_first(sorted) { has_first_arrivals(next_arrivals, sorted, position) }
     invariant if is_oldest_first(sorted) {
       every i in position..sorted.size { is_span_of(sorted, i, spans[i]) }
