@@ -2,7 +2,7 @@
 import cutoffs { Feature, HistoryIndex, Observation, Plan }
 
 data WrongAnswer { check: Text, row: Int }
-data TooSlow { check: Text }
+data TooSlow { check: Text, took: Duration }
 
 fn minute(n: Int) -> Moment { Moment.epoch() + n * 1m }
 
@@ -13,13 +13,11 @@ fn plan_of_last(delay: Duration) -> Plan {
 // Returns the latest order at each label time, unless that takes five seconds with the indexing.
 fn last_orders(check: Str, orders: [Observation], labels: [Moment], delay: Duration) -> List<F64?> {
   history = Map.of_pairs([(copy "orders", copy orders)])
-  deadline = Clock.monotonic() + 5s
+  start = Clock.monotonic()
   index = HistoryIndex.new(history)
-  table = plan_of_last(delay).compute(labels, request => {
-    if Clock.monotonic() > deadline { fail TooSlow { check } }
-    index.search(request)
-  })
-
+  table = plan_of_last(delay).compute(labels, request => index.search(request))
+  took = Clock.monotonic() - start
+  if took >= 5s { fail TooSlow { check, took } }
   table.rows.map(row => row.values[0])
 }
 
@@ -153,9 +151,9 @@ fn late_records() {
 }
 
 fn main() {
-  late_records()
-  arriving_late()
-  shared_times()
   dated_by_the_day()
   arriving_through_the_day()
+  arriving_late()
+  shared_times()
+  late_records()
 }
