@@ -1,6 +1,6 @@
 // Checks that the columns which are named have their gaps filled, and that nothing else changes.
 import cutoffs { Feature, FillError, FutureValue, HistoryIndex, Observation, Plan, Request, Table }
-import ./helpers { QuietSpy, Spy, history_of, hour }
+import ./helpers { QuietSpy, Spy, history_of, hour, hourly, table_of }
 
 fn shop(request: Request) -> List<Observation> {
   values: List<(Int, F64)> = if request.source == "orders" {
@@ -72,6 +72,27 @@ test "each column has its own average" {
   expect table.columns == ["rate", "before"]
   expect table.column("rate") == [0.875, 0.0, 0.4375]
   expect table.column("before") == [0.25, 0.875, 0.5625]
+}
+
+test "amounts that should cancel give an enormous ratio, which filling spreads" {
+  history = helpers.shop(
+    orders: hourly([(1, 10.10), (1, 20.20), (1, -30.30), (2, 80.0)]),
+    refunds: hourly([(1, 5.0), (2, 20.0)]),
+  )
+
+  expect table_of(rate_plan(), history, [1, 2, 3].map(hour), fill: ["rate"]).column("rate")
+    == [-2_814_749_767_106_560.0, 0.25, -1_407_374_883_553_280.0]
+}
+
+test "whole cents cancel, and a row that's computed alone isn't filled" {
+  history = helpers.shop(
+    orders: hourly([(1, 1010.0), (1, 2020.0), (1, -3030.0), (2, 8000.0)]),
+    refunds: hourly([(1, 500.0), (2, 2000.0)]),
+  )
+
+  expect table_of(rate_plan(), history, [1, 2, 3].map(hour), fill: ["rate"]).column("rate")
+    == [none, 0.25, 0.25]
+  expect table_of(rate_plan(), history, [hour(3)], fill: ["rate"]).column("rate") == [none]
 }
 
 fn filled_prices(history: [Observation], hours: [Int]) -> List<F64?> {

@@ -1,4 +1,6 @@
-import cutoffs { Feature, Observation, Request }
+import cutoffs { Feature, HistoryIndex, Observation, Plan, Request, Table }
+
+pub type History = Map<Text, List<Observation>>
 
 pub fn hour(n: Int) -> Moment { Moment.epoch() + n * 1h }
 
@@ -8,8 +10,43 @@ pub fn clock(request: Request) -> List<Observation> {
 }
 
 // A history with just one source.
-pub fn history_of(source: Str, observations: [Observation]) -> Map<Text, List<Observation>> {
+pub fn history_of(source: Str, observations: [Observation]) -> History {
   Map.of_pairs([(copy source, copy observations)])
+}
+
+// Observations with no ID or arrival time, from pairs of an hour and a value.
+pub fn hourly(values: [(Int, F64)]) -> List<Observation> {
+  values.map(((n, value)) => Observation { at: hour(n), value })
+}
+
+pub fn shop(take orders: List<Observation>, take refunds: List<Observation>) -> History {
+  Map.of_pairs([(copy "orders", orders), (copy "refunds", refunds)])
+}
+
+// The README's plain lookup.
+pub fn plain_lookup(history: History, request: Request) -> List<Observation> {
+  (history.get(request.source) else []).filter(observation => request.includes(observation))
+}
+
+// The table that the plain and the fast lookup both have to give.
+pub fn table_of(plan: Plan, history: History, label_times: [Moment], fill: [Text] = []) -> Table {
+  plain = computed(plan, label_times, fill, request => plain_lookup(history, request))
+  index = HistoryIndex.new(history)
+  fast = computed(plan, label_times, fill, request => index.search(request))
+
+  // This compares texts, since NaN isn't equal to itself.
+  expect fast.columns == plain.columns and "{fast.rows}" == "{plain.rows}"
+  plain
+}
+
+fn computed(
+  plan: Plan,
+  label_times: [Moment],
+  fill: [Text],
+  lookup: readonly fn(Request) -> List<Observation>,
+) -> Table {
+  if fill.is_empty() { return plan.compute(label_times, lookup) }
+  plan.compute_filled(label_times, fill, lookup)
 }
 
 // The README's example.

@@ -1,6 +1,6 @@
 // Checks the README's plain and fast lookups, on histories as callers store them.
-import cutoffs { Feature, HistoryIndex, Observation, Plan }
-import ./helpers { history_of, hour }
+import cutoffs { Feature, HistoryIndex, Observation, Plan, Request }
+import ./helpers { history_of, hour, shop, table_of }
 
 // The values of each row at these hours, which both lookups have to agree on.
 fn rows_of(plan: Plan, history: Map<Text, List<Observation>>, hours: [Int]) -> List<List<F64?>> {
@@ -68,4 +68,61 @@ test "a source with nothing stored has an empty history" {
 
   history = history_of("orders", [Observation { at: hour(1), value: 100.0 }])
   expect rows_of(plan, history, [2]) == [[0.0, none]]
+}
+
+test "a withdrawal leaves a record with the same ID in another source alone" {
+  plan = Plan.new([
+    Feature.rolling_sum("refunds", "refunds", 24h, 0s),
+    Feature.rolling_sum("sales", "orders", 24h, 0s),
+    Feature.ratio("rate", "refunds", "sales", 0s),
+  ])
+
+  order = Observation { at: hour(1), value: 100.0, id: 1, arrived_at: hour(1) }
+  refund = Observation { ..order, value: 25.0 }
+  history = shop([order], [refund, Observation.withdrawal(hour(1), 1, arrived_at: hour(3))])
+  expect table_of(plan, history, [hour(2), hour(3)]).column("rate") == [0.25, 0.0]
+}
+
+test "two chains to one history each see what was known at their own times" {
+  plan = Plan.new([
+    Feature.latest("order", "orders", 2h),
+    Feature.lagged("now", "order", 0s),
+    Feature.lagged("before", "order", 3h),
+  ])
+
+  orders = [
+    Observation { at: hour(5), value: 50.0, id: 2, arrived_at: hour(6) },
+    Observation { at: hour(1), value: 11.0, id: 1, arrived_at: hour(4) },
+    Observation.withdrawal(hour(5), 2, arrived_at: hour(9)),
+    Observation { at: hour(1), value: 10.0, id: 1, arrived_at: hour(1) },
+  ]
+
+  table = table_of(plan, history_of("orders", orders), [3, 6, 7, 9, 10].map(hour))
+  expect table.column("now") == [10.0, 11.0, 50.0, 11.0, 11.0]
+  expect table.column("before") == [none, 10.0, 11.0, 11.0, 50.0]
+}
+
+test "a record may be at the first Moment, and be corrected at the last" {
+  first = Moment.checked_from_micros(-(1 << 59)) else panic("it's in range")
+  last = Moment.checked_from_micros(1 << 59) else panic("it's in range")
+  plan = Plan.new([Feature.latest("order", "orders", 0s), Feature.lagged("last", "order", 0s)])
+  orders = [
+    Observation { at: first, value: 1.0, id: 1, arrived_at: first },
+    Observation { at: first, value: 2.0, id: 1, arrived_at: last },
+  ]
+
+  expect table_of(plan, history_of("orders", orders), [first, last - 1us, last]).column("last")
+    == [1.0, 1.0, 2.0]
+}
+
+test "the index answers a request that a program builds itself" {
+  on_time = Observation { at: hour(1), value: 10.0, id: 1, arrived_at: hour(1) }
+  late = Observation { at: hour(2), value: 20.0, id: 2, arrived_at: hour(1000) }
+  history = history_of("orders", [on_time, late])
+  index = HistoryIndex.new(history)
+
+  request = Request { source: "orders", cutoff: hour(3), after: none, is_latest_only: true }
+  expect index.search(request) == [late]
+  expect index.search(Request { ..request, known_by: hour(3) }) == [on_time]
+  expect index.search(Request { ..request, known_by: hour(3), after: hour(1) }).is_empty()
 }
