@@ -141,16 +141,10 @@ pub fn read_raw<E>(
     request.source == raw.source and request.cutoff == cutoff and request.known_by == known_by
   }
 
-  claim before value_of(_, _, history) {
-    every observation in history {
-      observation.at <= cutoff and not is_late(observation, known_by)
-    }
-  }
-
-  claim before value_of_ready(_, _, history) {
-    every observation in history {
-      observation.at <= cutoff and not is_late(observation, known_by)
-    }
+  // No value is worked out until the whole answer has passed, or from anything that wasn't known.
+  claim before value_of(_, records) {
+    not has_lookup_gone_wrong()
+      and every record in records { record.at <= cutoff and not is_late(record, known_by) }
   }
 
   claim before call_lookup(request, _) { asks_for(raw, request) }
@@ -158,10 +152,8 @@ pub fn read_raw<E>(
   claim fails == has_lookup_gone_wrong()
 
   request = request_for(raw, cutoff, known_by)
-  history = call_lookup(request, lookup)
-  if is_ready(request, history) { return value_of_ready(raw.reading, request, history) }
-  check_answer(request, history)
-  value_of(raw.reading, request, history)
+  answer = call_lookup(request, lookup)
+  value_of(raw.reading, records_from(request, answer))
 }
 
 // Refuses an answer that holds anything which wasn't known yet.
@@ -210,34 +202,66 @@ fn request_for(raw: Raw, cutoff: Moment, known_by: Moment) -> Request {
   Request { source: raw.source, cutoff, after, is_latest_only: raw.reading is :latest, known_by }
 }
 
-// The history may be in any order, and go back further than was asked.
-fn value_of(reading: Reading, request: Request, take history: List<Observation>) -> F64? {
-  proved require is_window_of(reading, request)
-  proved require every observation in history { observation.at <= request.cutoff }
-  claim is_read_from(reading, request.cutoff, history, result)
+// Checks an answer, and returns the records that its value is read from. A window's are oldest
+// first, and a latest value's end with the newest. The answer may be in any order, and go back
+// further than was asked.
+//
+// It's inline because a call would add about 5% to a latest value from the index.
+inline fn records_from(request: Request, take answer: List<Observation>) -> List<Observation>
+    fails FutureValue | LateArrival {
+  spec covered = (old answer).filter(each => request.covers(each.at))
+  claim succeeds == was_all_known(request, answer)
+  claim if succeeds { was_all_known(request, result) }
+  claim if succeeds {
+    if request.is_latest_only {
+      is_newest(counted(covered), result.last()?.value)
+    } else {
+      identical(result[..], counted(covered).sorted_by(each => each.order_key())[..])
+    }
+  }
 
-  history.retain(observation => request.covers(observation.at))
-  current = current_versions(history)
+  // For speed, this one pass stands in for the five below: the checks of times and of arrivals, the
+  // trim to the window, the choice of versions and the ordering. None would have anything to do.
+  if is_plain_and_in_order(request, answer) {
+    prove identical(covered[..], answer[..])
+    prove identical(counted(answer), answer[..])
+    prove identical(answer.sorted_by(each => each.order_key())[..], answer[..])
+    return answer
+  }
 
+  check_answer(request, answer)
+  answer.retain(observation => request.covers(observation.at))
+  var records = current_versions(answer)
+  if request.is_latest_only { end_at_newest(edit records) } else { sort_oldest_first(edit records) }
+  records
+}
+
+fn value_of(reading: Reading, records: [Observation]) -> F64? {
   match reading {
-    :latest => newest(current)
-    :rolling(rolling) => rolling.summarize(oldest_first(current))
+    :latest => records.last()?.value
+    :rolling(rolling) => rolling.summarize(records.map(record => record.value))
   }
 }
 
-// Whether the history is in order and in the window already, and has no arrival times or IDs. This
-// one pass then stands in for five, which keeps such histories fast.
-fn is_ready(request: Request, history: [Observation]) -> Bool {
-  claim if result { is_plain_and_in_order(request, history) }
+// Whether the answer has no arrival times or IDs, is oldest first, and is all within the request.
+fn is_plain_and_in_order(request: Request, answer: [Observation]) -> Bool {
+  claim if result {
+    every i, each in answer {
+      request.covers(each.at)
+        and each.arrived_at is none
+        and each.id is none
+        and every j in 0..i { answer[j].at <= each.at }
+    }
+  }
 
-  var previous = history.first()?.at else return true
+  var previous = answer.first()?.at else return true
   if not request.covers(previous) { return false }
-  for position, observation in history {
+  for position, observation in answer {
     invariant every i in 0..position {
-      history[i].arrived_at is none
-        and history[i].id is none
-        and history[0].at <= history[i].at <= previous
-        and every j in 0..i { history[j].at <= history[i].at }
+      answer[i].arrived_at is none
+        and answer[i].id is none
+        and answer[0].at <= answer[i].at <= previous
+        and every j in 0..i { answer[j].at <= answer[i].at }
     }
 
     if observation.arrived_at is not none or observation.id is not none { return false }
@@ -248,62 +272,34 @@ fn is_ready(request: Request, history: [Observation]) -> Bool {
   request.covers(previous)
 }
 
-spec fn is_plain_and_in_order(request: Request, history: [Observation]) -> Bool {
-  every i, each in history {
-    request.covers(each.at)
-      and each.arrived_at is none
-      and each.id is none
-      and every j in 0..i { history[j].at <= each.at }
-  }
-}
+// Drops whatever comes after the newest record, which is quicker than sorting.
+fn end_at_newest(edit records: List<Observation>) {
+  claim is_newest(old records, records.last()?.value)
+  claim records.size <= (old records).size and identical(records[..], (old records)[..records.size])
 
-fn value_of_ready(reading: Reading, request: Request, history: [Observation]) -> F64? {
-  proved require is_window_of(reading, request) and is_plain_and_in_order(request, history)
-  claim is_read_from(reading, request.cutoff, history, result)
-
-  // Choosing versions and sorting would both leave this history as it is.
-  prove identical(history.filter(each => request.covers(each.at))[..], history)
-  prove identical(counted(history), history)
-  prove identical(history.sorted_by(each => each.order_key())[..], history)
-
-  match reading {
-    :latest => history.last()?.value
-    :rolling(rolling) => rolling.summarize(history.map(observation => observation.value))
-  }
-}
-
-fn newest(history: [Observation]) -> F64? {
-  claim is_newest(history, result)
-
-  if history.is_empty() { return none }
+  if records.is_empty() { return }
   var best = 0
-  for position, observation in history {
-    invariant every j in 0..position { j == best or is_newer_at(history, best, j) }
+  for position, record in records {
+    invariant every j in 0..position { j == best or is_newer_at(records, best, j) }
 
-    if history[best].order_key() <= observation.order_key() { best = position }
+    if records[best].order_key() <= record.order_key() { best = position }
   }
 
-  history[best].value
+  records.truncate(best + 1)
 }
 
-fn oldest_first(take history: List<Observation>) -> List<F64> {
-  claim identical(result[..], values_by_time(history))
+fn sort_oldest_first(edit records: List<Observation>) {
+  spec sorted = (old records).sorted_by(each => each.order_key())
+  claim identical(records[..], sorted[..])
 
-  spec unsorted = history
-  if history.all(observation => observation.arrived_at is none) {
+  spec unsorted = records
+  if records.all(record => record.arrived_at is none) {
     // This is the same order, and a key of one number sorts faster.
-    history.sort_by_int(observation => observation.at.micros())
-    prove identical(history[..], unsorted.sorted_by(each => each.order_key())[..]) by {
-      stable_sorts_agree(
-        history,
-        unsorted.sorted_by(each => each.order_key()),
-        unsorted,
-        (a, b) => a.order_key() < b.order_key(),
-      )
+    records.sort_by_int(record => record.at.micros())
+    prove identical(records[..], sorted[..]) by {
+      stable_sorts_agree(records, sorted, unsorted, (a, b) => a.order_key() < b.order_key())
     }
   } else {
-    history.sort_by(observation => observation.order_key())
+    records.sort_by(record => record.order_key())
   }
-
-  history.map(observation => observation.value)
 }
