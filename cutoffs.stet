@@ -5,14 +5,17 @@ pub module
 
 must be proved
 
+import ./src/answers
 import ./src/catalog { Catalog, catalog_has_no_cycle, has_fault }
 import ./src/chains { has_no_cycle, leads_to, leads_to_raw, total_delay }
 import ./src/features
 import ./src/filling { fill_gaps, is_filling_of }
 import ./src/index
-import ./src/lookups { call_lookup, has_lookup_gone_wrong, read_raw }
+import ./src/lookups { call_lookup, read_raw }
 import ./src/observations
+import ./src/raw_values { has_lookup_gone_wrong }
 import ./src/report { is_true_to, reports_every_chain }
+import ./src/requests
 import ./src/schedule {
   Schedule, derived_positions, is_inputs_first, is_reached_by, schedule_has_chain,
 }
@@ -25,7 +28,7 @@ pub type Reading = features.Reading
 pub type Rolling = features.Rolling
 pub type Derived = features.Derived
 
-pub type Request = lookups.Request
+pub type Request = requests.Request
 pub type Observation = observations.Observation
 pub type HistoryIndex = index.HistoryIndex
 
@@ -34,8 +37,8 @@ pub type Link = report.Link
 
 pub type DefinitionError = catalog.DefinitionError
 pub type UnknownInput = catalog.UnknownInput
-pub type FutureValue = lookups.FutureValue
-pub type LateArrival = lookups.LateArrival
+pub type FutureValue = answers.FutureValue
+pub type LateArrival = answers.LateArrival
 pub type CutoffOutOfRange = schedule.CutoffOutOfRange
 
 // A name that was given for filling isn't a column's.

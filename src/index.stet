@@ -2,8 +2,9 @@
 part index_lemmas
 
 import ./features { Reading }
-import ./lookups { Request, is_read_from, is_window_of }
 import ./observations { Observation, counted, is_oldest_first }
+import ./raw_values { is_read_from, is_window_of }
+import ./requests { Request }
 import ./sorting { in_order, sorting_keeps_filter }
 import ./span_tree { SpanTree }
 import ./spans { are_spans_of, counts_by, spans_of }

@@ -1,8 +1,8 @@
 // The longer steps in the proofs of the index's claims.
 part of index
 
-import ./lookups { in_window, is_newest, values_by_time }
 import ./observations { counts, is_newer_at }
+import ./raw_values { in_window, is_newest, values_by_time }
 import ./sorting { filter_by_positions, newest_comes_last, picked, sorting_keeps_counted }
 
 proof fn latest_values_agree(answer: [Observation], plain: F64?, fast: F64?) {

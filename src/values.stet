@@ -1,7 +1,7 @@
 // The words that the claims use for a row's values. They say how each value follows from the
 // lookup's answers, and nothing about the order that it was worked out in. A Schedule's own claims
 // tie its steps, their lags and their inputs to the caller's definitions.
-import ./lookups { was_read }
+import ./raw_values { was_read }
 import ./schedule { Schedule }
 
 // Whether the row's values are those of the columns' steps, when every step has its right value.
