@@ -5,11 +5,12 @@ pub module
 
 must be proved
 
+part src/filling
+
 import ./src/answers
 import ./src/catalog { Catalog, catalog_has_no_cycle, has_fault }
 import ./src/chains { has_no_cycle, leads_to, leads_to_raw, total_delay }
 import ./src/features
-import ./src/filling { fill_gaps, is_filling_of }
 import ./src/index
 import ./src/lookups { call_lookup, read_raw }
 import ./src/observations
@@ -40,18 +41,6 @@ pub type UnknownInput = catalog.UnknownInput
 pub type FutureValue = answers.FutureValue
 pub type LateArrival = answers.LateArrival
 pub type CutoffOutOfRange = schedule.CutoffOutOfRange
-
-// A name that was given for filling isn't a column's.
-pub type FillError = raw_feature(Text) | unknown_name(Text)
-
-FillError is Shown {
-  fn text(self) -> Text {
-    match self {
-      :raw_feature(name) => "can't fill {name}, which is a raw feature and has no column"
-      :unknown_name(name) => "can't fill {name}, which isn't defined"
-    }
-  }
-}
 
 // Checked definitions, ready to be computed at any label times. It has its own copy of them.
 pub type Plan {
@@ -171,8 +160,7 @@ pub fn Plan.explain(self, name: Str, label_time: Moment) -> List<Trace>? fails C
     reports_every_chain(@definitions(), name, label_time, traces)
   }
 
-  claim (succeeds and result is none)
-    == not any feature in @definitions() { feature.name == name and feature.rule is :derived(_) }
+  claim (succeeds and result is none) == not @has_column(name)
 
   // It only fails at a label time that `compute` would fail at too.
   claim if fails { @is_too_early(label_time) }
@@ -192,52 +180,6 @@ pub fn Table.column(self, name: Str) -> List<F64?>? {
 
   column = try @columns.find_where(each => each == name)
   @rows.map(row => row.values[column])
-}
-
-fn Plan.check_columns(self, names: [Text]) fails FillError {
-  claim succeeds == every name in names { @has_column(name) }
-  claim if fails error {
-    match error {
-      :raw_feature(name) => names.has(name)
-        and any feature in @definitions() { feature.name == name and feature.rule is :raw(_) }
-      :unknown_name(name) => names.has(name)
-        and every feature in @definitions() { feature.name != name }
-    }
-  }
-
-  columns = Set.of(@schedule.columns.map(position => @definitions()[position].name))
-  name = names.first_where(each => not columns.has(each)) else return
-  if @definitions().any(feature => feature.name == name) { fail :raw_feature(name) }
-  fail :unknown_name(name)
-}
-
-fn Table.filled(take self, names: [Text]) -> Table {
-  claim is_filled(old self, names, result)
-
-  Table { columns, rows } = take self
-  wanted = Set.of(names)
-  var filled_rows = rows
-  for column, name in columns {
-    invariant every i in 0..columns.size {
-      is_column_right((old self).rows, filled_rows, i, i < column and names.has(columns[i]))
-    }
-
-    if wanted.has(name) { fill_column(edit filled_rows, column) }
-  }
-
-  Table { columns, rows: filled_rows }
-}
-
-fn fill_column(edit rows: [Row], column: Size) {
-  proved require every row in rows { column < row.values.size }
-  claim is_same_shape(old rows, rows)
-  claim is_column_right(old rows, rows, column, true)
-  claim every other: Size {
-    other == column or is_column_right(old rows, rows, other, false)
-  }
-
-  values = fill_gaps(rows.map(row => row.label_time), rows.map(row => row.values[column]))
-  for position, value in values { rows[position].values[column] = value }
 }
 
 fn Plan.compute_row<E>(
@@ -324,35 +266,6 @@ fn Plan.compute_step<E>(
 
 spec fn Plan.has_column(self, name: Str) -> Bool {
   any feature in @definitions() { feature.name == name and feature.rule is :derived(_) }
-}
-
-// Whether `filled` is `plain` with the gaps filled in just the columns that are named.
-spec fn is_filled(plain: Table, names: [Text], filled: Table) -> Bool {
-  filled.columns == plain.columns
-    and is_same_shape(plain.rows, filled.rows)
-    and every column, name in plain.columns {
-      is_column_right(plain.rows, filled.rows, column, names.has(name))
-    }
-}
-
-spec fn is_same_shape(plain: [Row], filled: [Row]) -> Bool {
-  filled.size == plain.size and every i, row in plain {
-    filled[i].label_time == row.label_time and filled[i].values.size == row.values.size
-  }
-}
-
-spec fn is_column_right(plain: [Row], filled: [Row], column: Int, is_named: Bool) -> Bool {
-  before = column_at(plain, column)
-  after = column_at(filled, column)
-  if is_named {
-    is_filling_of(plain.map(row => row.label_time), before, after)
-  } else {
-    identical(after, before)
-  }
-}
-
-spec fn column_at(rows: [Row], column: Int) -> [F64?] {
-  rows.map(row => if 0 <= column < row.values.size { row.values[column] } else { none })
 }
 
 spec fn Plan.is_too_early(self, label_time: Moment) -> Bool {

@@ -1,12 +1,101 @@
-// Fills the gaps in a column with the average of what was known by then.
+// Fills the gaps in a table's columns with the average of what was known by then.
+part of cutoffs
+
 import math { ExactSum }
+
+// A name that was given for filling isn't a column's.
+pub type FillError = raw_feature(Text) | unknown_name(Text)
+
+FillError is Shown {
+  fn text(self) -> Text {
+    match self {
+      :raw_feature(name) => "can't fill {name}, which is a raw feature and has no column"
+      :unknown_name(name) => "can't fill {name}, which isn't defined"
+    }
+  }
+}
+
+fn Plan.check_columns(self, names: [Text]) fails FillError {
+  claim succeeds == every name in names { @has_column(name) }
+  claim if fails error {
+    match error {
+      :raw_feature(name) => names.has(name)
+        and any feature in @definitions() { feature.name == name and feature.rule is :raw(_) }
+      :unknown_name(name) => names.has(name)
+        and every feature in @definitions() { feature.name != name }
+    }
+  }
+
+  columns = Set.of(@schedule.columns.map(position => @definitions()[position].name))
+  name = names.first_where(each => not columns.has(each)) else return
+  if @definitions().any(feature => feature.name == name) { fail :raw_feature(name) }
+  fail :unknown_name(name)
+}
+
+fn Table.filled(take self, names: [Text]) -> Table {
+  claim is_filled(old self, names, result)
+
+  Table { columns, rows } = take self
+  wanted = Set.of(names)
+  var filled_rows = rows
+  for column, name in columns {
+    invariant every i in 0..columns.size {
+      is_column_right((old self).rows, filled_rows, i, i < column and names.has(columns[i]))
+    }
+
+    if wanted.has(name) { fill_column(edit filled_rows, column) }
+  }
+
+  Table { columns, rows: filled_rows }
+}
+
+// Whether `filled` is `plain` with the gaps filled in just the columns that are named.
+spec fn is_filled(plain: Table, names: [Text], filled: Table) -> Bool {
+  filled.columns == plain.columns
+    and is_same_shape(plain.rows, filled.rows)
+    and every column, name in plain.columns {
+      is_column_right(plain.rows, filled.rows, column, names.has(name))
+    }
+}
+
+fn fill_column(edit rows: [Row], column: Size) {
+  proved require every row in rows { column < row.values.size }
+  claim is_same_shape(old rows, rows)
+  claim is_column_right(old rows, rows, column, true)
+  claim every other: Size {
+    other == column or is_column_right(old rows, rows, other, false)
+  }
+
+  values = fill_gaps(rows.map(row => row.label_time), rows.map(row => row.values[column]))
+  for position, value in values { rows[position].values[column] = value }
+}
+
+spec fn is_same_shape(plain: [Row], filled: [Row]) -> Bool {
+  filled.size == plain.size and every i, row in plain {
+    filled[i].label_time == row.label_time and filled[i].values.size == row.values.size
+  }
+}
+
+spec fn is_column_right(plain: [Row], filled: [Row], column: Int, is_named: Bool) -> Bool {
+  before = column_at(plain, column)
+  after = column_at(filled, column)
+  if is_named {
+    is_filling_of(plain.map(row => row.label_time), before, after)
+  } else {
+    identical(after, before)
+  }
+}
+
+spec fn column_at(rows: [Row], column: Int) -> [F64?] {
+  rows.map(row => if 0 <= column < row.values.size { row.values[column] } else { none })
+}
 
 // A row's value that wasn't missing.
 data Known { label_time: Moment, value: F64 }
 
 // Whether `filled` is `values` with each gap replaced by the mean of the real values up to its
 // label time, if there are any.
-pub spec fn is_filling_of(label_times: [Moment], values: [F64?], filled: [F64?]) -> Bool {
+spec fn is_filling_of(label_times: [Moment], values: [F64?], filled: [F64?]) -> Bool {
   opaque
 
   known = known_values(label_times, values, values.size).sorted_by(each => each.label_time)
@@ -59,7 +148,7 @@ spec fn total_of(values: [F64]) -> Total {
 // Replaces each missing value with the mean of the real ones whose label times are at or before its
 // own, if there are any. A later row is left out, since it holds values from after the gap's
 // cutoffs.
-pub fn fill_gaps(label_times: [Moment], values: [F64?]) -> List<F64?> {
+fn fill_gaps(label_times: [Moment], values: [F64?]) -> List<F64?> {
   require label_times.size == values.size
   claim is_filling_of(label_times, values, result)
 
