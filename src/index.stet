@@ -2,12 +2,13 @@
 part index_lemmas
 
 import ./features { Reading }
-import ./observations { Observation, counted, is_oldest_first }
+import ./observations { Observation, is_oldest_first }
 import ./raw_values { is_read_from, is_window_of }
 import ./requests { Request }
 import ./sorting { in_order, sorting_keeps_filter }
 import ./span_tree { SpanTree }
-import ./spans { are_spans_of, counts_by, spans_of }
+import ./spans { are_spans_of, spans_of }
+import ./versions { counted, matches_request }
 
 // The history of each source, ready to be searched.
 pub type HistoryIndex {
@@ -22,8 +23,9 @@ pub type HistoryIndex {
   }
 
 // One source's observations, oldest first. Those that tie are in the order that they were stored.
-type Timeline { sorted: List<Observation>, spans: SpanTree }
-  claim is_oldest_first(@sorted) and are_spans_of(@sorted, @spans.spans())
+// `tree` has a span for each, of the known-by times at which it counts.
+type Timeline { sorted: List<Observation>, tree: SpanTree }
+  claim is_oldest_first(@sorted) and are_spans_of(@sorted, @tree.spans())
 
 // Indexes the observations of each source, which may be stored in any order.
 pub fn HistoryIndex.new(stored: Map<Text, List<Observation>>) -> HistoryIndex {
@@ -84,8 +86,8 @@ fn Timeline.new(stored: [Observation]) -> Timeline {
   claim identical(result.sorted[..], in_order(stored))
 
   sorted = stored.sorted_by(each => each.order_key())
-  spans = SpanTree.new(spans_of(sorted))
-  Timeline { sorted, spans }
+  tree = SpanTree.new(spans_of(sorted))
+  Timeline { sorted, tree }
 }
 
 fn Timeline.search(self, request: Request) -> List<Observation> {
@@ -99,17 +101,13 @@ fn Timeline.search(self, request: Request) -> List<Observation> {
     return @sorted[start..end].filter(each => request.includes(each))
   }
 
-  found = @spans.find_last(start, end, request.known_by)
+  found = @tree.find_last(start, end, request.known_by)
   prove every i in 0..@sorted.size {
-    counts_for(@sorted, request, i)
-      == (start <= i < end and @spans.spans()[i].has(request.known_by))
+    matches_request(@sorted, request, i)
+      == (start <= i < end and @tree.spans()[i].has(request.known_by))
   }
 
-  proof last_that_counts(@sorted, request, found)
+  proof last_match_counts_last(@sorted, request, found)
   newest = found else return []
   [@sorted[newest]]
-}
-
-spec fn counts_for(sorted: [Observation], request: Request, i: Int) -> Bool {
-  counts_by(sorted, i, request.known_by) and request.covers(sorted[i].at)
 }

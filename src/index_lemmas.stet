@@ -1,10 +1,12 @@
 // The longer steps in the proofs of the index's claims.
 part of index
 
-import ./observations { counts, is_newer_at }
+import ./observations { is_newer_at }
 import ./raw_values { in_window, is_newest, values_by_time }
 import ./sorting { filter_by_positions, newest_comes_last, picked, sorting_keeps_counted }
+import ./versions { is_current_version }
 
+// The last record that counts in a sorted answer has the whole answer's latest value.
 proof fn latest_values_agree(answer: [Observation], plain: F64?, fast: F64?) {
   require answer.size <= Size.max_items()
   require is_newest(counted(answer), plain)
@@ -15,6 +17,7 @@ proof fn latest_values_agree(answer: [Observation], plain: F64?, fast: F64?) {
   newest_comes_last(counted(answer))
 }
 
+// Sorting an answer doesn't change a window's value.
 proof fn windows_agree(
   request: Request,
   reading: Reading,
@@ -42,11 +45,13 @@ proof fn windows_agree(
   prove identical(values_by_time(counted(in_order(inside))), values_by_time(counted(inside)))
 }
 
-proof fn last_that_counts(sorted: [Observation], request: Request, found: Size?) {
+// If `found` is the last position that matches the request, then its observation is the last that
+// counts in the request's answer. If nothing matches, nothing counts.
+proof fn last_match_counts_last(sorted: [Observation], request: Request, found: Size?) {
   require is_oldest_first(sorted), sorted.size <= Size.max_items()
-  require if found is some(last) { counts_for(sorted, request, last) }
+  require if found is some(last) { matches_request(sorted, request, last) }
   require every i in 0..sorted.size {
-    if counts_for(sorted, request, i) { found is some(last) and i <= last }
+    if matches_request(sorted, request, i) { found is some(last) and i <= last }
   }
 
   claim identical(
@@ -61,11 +66,13 @@ proof fn last_that_counts(sorted: [Observation], request: Request, found: Size?)
     every i in 0..j { kept[i] < kept[j] }
   }
 
-  prove every i in 0..kept.size { counts(answer, i) == counts_for(sorted, request, kept[i]) } by {
-    counts_in_answer(sorted, request, kept, i)
+  prove every i in 0..kept.size {
+    is_current_version(answer, i) == matches_request(sorted, request, kept[i])
+  } by {
+    current_just_if_matching(sorted, request, kept, i)
   }
 
-  counting = range_list(0, answer.size).filter(i => counts(answer, i))
+  counting = range_list(0, answer.size).filter(i => is_current_version(answer, i))
   prove every j in 0..counting.size {
     every i in 0..j { counting[i] < counting[j] }
   }
@@ -80,7 +87,9 @@ proof fn last_that_counts(sorted: [Observation], request: Request, found: Size?)
   }
 }
 
-proof fn counts_in_answer(sorted: [Observation], request: Request, kept: [Int], i: Int) {
+// `kept` has the positions of the request's answer in the whole history. An observation is a
+// current version in that answer just if it matches the request in the history.
+proof fn current_just_if_matching(sorted: [Observation], request: Request, kept: [Int], i: Int) {
   require is_oldest_first(sorted), 0 <= i < kept.size
   require every j in kept { 0 <= j < sorted.size and request.includes(sorted[j]) }
   require every j in 0..sorted.size {
@@ -91,5 +100,5 @@ proof fn counts_in_answer(sorted: [Observation], request: Request, kept: [Int], 
     every j in 0..k { kept[j] < kept[k] }
   }
 
-  claim counts(picked(sorted, kept), i) == counts_for(sorted, request, kept[i])
+  claim is_current_version(picked(sorted, kept), i) == matches_request(sorted, request, kept[i])
 }

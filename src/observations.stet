@@ -1,4 +1,4 @@
-// What a source's history is made of, and which version of each record counts.
+// What a source's history is made of, and which of two observations is newer.
 
 // A raw value, and the time that it's about.
 pub data Observation {
@@ -57,76 +57,4 @@ pub spec fn is_newer_at(answer: [Observation], i: Int, j: Int) -> Bool {
 // The claims sort by `order_key`, so this says what order that is.
 pub proof fn keys_are_in_order(a: Observation, b: Observation) {
   claim (a.order_key() < b.order_key()) == is_older(a, b)
-}
-
-// The observations that count, in the answer's order.
-pub spec fn counted(answer: [Observation]) -> [Observation] {
-  range_list(0, answer.size).filter(i => counts(answer, i)).map(i => answer[i])
-}
-
-// Whether the observation at `i` has a value, and its record has no newer version.
-pub spec fn counts(answer: [Observation], i: Int) -> Bool {
-  0 <= i < answer.size and not answer[i].is_withdrawal and every j in 0..answer.size {
-    not (is_same_record(answer[j], answer[i]) and is_newer_at(answer, j, i))
-  }
-}
-
-pub spec fn is_same_record(a: Observation, b: Observation) -> Bool {
-  a.id is not none and a.id == b.id and a.at == b.at
-}
-
-// Leaves each record's newest version, unless that's a withdrawal, and whatever has no ID.
-pub fn current_versions(take answer: List<Observation>) -> List<Observation> {
-  claim identical(result[..], counted(answer))
-
-  // Whichever version is chosen, no record counts twice, and no withdrawal counts as a value.
-  claim every j, each in result {
-    not each.is_withdrawal and every i in 0..j { not is_same_record(result[i], each) }
-  }
-
-  if answer.all(observation => observation.id is none) { return answer }
-
-  newest = newest_versions(answer)
-  var current = List<Observation>()
-  for position, observation in answer {
-    invariant identical(
-      current[..],
-      range_list(0, position).filter(i => counts(answer, i)).map(i => answer[i]),
-    )
-
-    is_replaced = observation.id is some(id) and newest[(observation.at, id)] != position
-    prove counts(answer, position) == (not is_replaced and not observation.is_withdrawal)
-    if not is_replaced and not observation.is_withdrawal { current.push(observation) }
-  }
-
-  current
-}
-
-// Returns the position of each record's newest version, by the record's time and ID.
-fn newest_versions(answer: [Observation]) -> Map<(Moment, Int), Size> {
-  claim has_newest_of(result, answer, answer.size)
-
-  var newest = Map<(Moment, Int), Size>()
-  for position, observation in answer {
-    invariant has_newest_of(newest, answer, position)
-
-    id = observation.id else continue
-    edit best = newest.get_or_insert((observation.at, id), position)
-    if answer[best].order_key() <= observation.order_key() { best = position }
-  }
-
-  newest
-}
-
-// Whether `newest` leads from each record to its newest version among the first `count`.
-spec fn has_newest_of(newest: Map<(Moment, Int), Size>, answer: [Observation], count: Int) -> Bool {
-  count <= answer.size
-    and (every record, best in newest {
-      best < count and answer[best].at == record.0 and answer[best].id == record.1
-    })
-    and every i in 0..count {
-      if answer[i].id is some(id) {
-        newest.get((answer[i].at, id)) is some(best) and (best == i or is_newer_at(answer, best, i))
-      }
-    }
 }

@@ -2,8 +2,9 @@
 // and how the value follows from its answer.
 import ./features { Raw, Reading }
 import ./lookups { call_lookup }
-import ./observations { Observation, counted, is_late, is_newer_at }
+import ./observations { Observation, is_late, is_newer_at }
 import ./requests { Request }
+import ./versions { counted }
 
 // Whether the lookup was asked for a raw feature at these times, and `value` is from its answer.
 pub spec fn was_read(raw: Raw, cutoff: Int, known_by: Int, value: F64?) -> Bool {

@@ -1,9 +1,10 @@
 // Works out a raw feature's value from a lookup's answer.
 import ./answers { FutureValue, LateArrival, check_answer }
 import ./features { Reading }
-import ./observations { Observation, counted, current_versions, is_newer_at }
+import ./observations { Observation, is_newer_at }
 import ./raw_values { is_newest, was_all_known }
 import ./requests { Request }
+import ./versions { counted, current_versions }
 
 // Checks an answer, and returns the records that its value is read from. A window's are oldest
 // first, and a latest value's end with the newest. The answer may be in any order, and go back

@@ -1,5 +1,6 @@
 // Proves that sorting a history changes neither which observations count, nor their order.
-import ./observations { Observation, counted, counts, is_newer_at }
+import ./observations { Observation, is_newer_at }
+import ./versions { counted, is_current_version }
 
 // The history oldest first. Observations that tie keep their order.
 pub spec fn in_order(history: [Observation]) -> [Observation] {
@@ -24,19 +25,24 @@ pub proof fn sorting_keeps_counted(history: [Observation]) {
   claim identical(counted(in_order(history)), in_order(counted(history)))
 
   sorting_picks_origins(history)
-  sorting_a_part(history, i => counts(history, i))
+  sorting_a_part(history, i => is_current_version(history, i))
   from = origins(history)
-  prove every i in 0..history.size { counts(in_order(history), i) == counts(history, from[i]) } by {
-    counts_alike(history, in_order(history), i)
+  prove every i in 0..history.size {
+    is_current_version(in_order(history), i) == is_current_version(history, from[i])
+  } by {
+    sorting_keeps_current(history, in_order(history), i)
   }
 
-  filter_by_positions(from, i => counts(history, i))
+  filter_by_positions(from, i => is_current_version(history, i))
   filter_same(
     range_list(0, history.size),
-    i => counts(in_order(history), i),
-    i => counts(history, from[i]),
+    i => is_current_version(in_order(history), i),
+    i => is_current_version(history, from[i]),
   )
-  prove identical(counted(in_order(history)), picked(history, from.filter(i => counts(history, i))))
+  prove identical(
+    counted(in_order(history)),
+    picked(history, from.filter(i => is_current_version(history, i))),
+  )
 }
 
 pub proof fn newest_comes_last(history: [Observation]) {
@@ -52,9 +58,10 @@ pub proof fn newest_comes_last(history: [Observation]) {
   prove every i in 0..history.size { i == last or is_newer_at(history, last, i) }
 }
 
-proof fn counts_alike(history: [Observation], sorted: [Observation], i: Int) {
+// An observation is a current version after sorting just if it was one where it came from.
+proof fn sorting_keeps_current(history: [Observation], sorted: [Observation], i: Int) {
   require identical(sorted, picked(history, origins(history))), 0 <= i < history.size
-  claim counts(sorted, i) == counts(history, origins(history)[i])
+  claim is_current_version(sorted, i) == is_current_version(history, origins(history)[i])
 
   from = origins(history)
   prove every j in 0..history.size {

@@ -1,5 +1,6 @@
 // When each observation of a sorted history counts, so that a search needn't choose among versions.
-import ./observations { Observation, is_late, is_oldest_first, is_same_record }
+import ./observations { Observation, is_oldest_first }
+import ./versions { was_current_at }
 
 // The known-by times, in microseconds, from `start` up to but not including `end`.
 pub data Span { start: Int, end: Int }
@@ -25,6 +26,8 @@ pub fn spans_of(sorted: [Observation]) -> List<Span> {
       every i in position..sorted.size { is_span_of(sorted, i, spans[i]) }
     }
 
+    // The key has the arrival time, or else a number that's below every Moment. An observation
+    // with no arrival time is never late, so its span should start before any known-by time.
     (at, start) = observation.order_key()
     var end = Int.max_value()
     if observation.id is some(id) {
@@ -42,17 +45,7 @@ pub spec fn are_spans_of(sorted: [Observation], spans: [Span]) -> Bool {
 }
 
 spec fn is_span_of(sorted: [Observation], i: Int, span: Span) -> Bool {
-  every known_by: Moment { span.has(known_by) == counts_by(sorted, i, known_by) }
-}
-
-// Whether the observation at `i` has a value and has arrived, and no later version of it has.
-pub spec fn counts_by(sorted: [Observation], i: Int, known_by: Moment) -> Bool {
-  0 <= i < sorted.size
-    and not sorted[i].is_withdrawal
-    and not is_late(sorted[i], known_by)
-    and every j in i + 1..sorted.size {
-      if is_same_record(sorted[j], sorted[i]) { is_late(sorted[j], known_by) }
-    }
+  every known_by: Moment { span.has(known_by) == was_current_at(sorted, i, known_by) }
 }
 
 // Whether `arrivals` leads from each record to its first arrival, among those from `first` on.
