@@ -2,10 +2,10 @@
 part index_lemmas
 
 import ./features { Reading }
-import ./observations { Observation, is_oldest_first }
+import ./observations { Observation, in_order, is_oldest_first }
+import ./order_lemmas { sorting_keeps_filter }
 import ./raw_values { is_read_from, is_window_of }
 import ./requests { Request }
-import ./sorting { in_order, sorting_keeps_filter }
 import ./span_tree { SpanTree }
 import ./spans { are_spans_of, spans_of }
 import ./versions { counted, matches_request }

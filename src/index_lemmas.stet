@@ -1,9 +1,10 @@
 // The longer steps in the proofs of the index's claims.
 part of index
 
+import ./list_lemmas { filter_by_positions, picked }
 import ./observations { is_newer_at }
+import ./order_lemmas { newest_comes_last, sorting_keeps_counted }
 import ./raw_values { in_window, is_newest, values_by_time }
-import ./sorting { filter_by_positions, newest_comes_last, picked, sorting_keeps_counted }
 import ./versions { is_current_version }
 
 // The last record that counts in a sorted answer has the whole answer's latest value.

@@ -47,6 +47,11 @@ pub spec fn is_oldest_first(history: [Observation]) -> Bool {
   history.sorted((a, b) => a.order_key() < b.order_key())
 }
 
+// The history oldest first. Observations that tie keep their order.
+pub spec fn in_order(history: [Observation]) -> [Observation] {
+  history.sorted_by(each => each.order_key())
+}
+
 // Whether the observation at position `i` is newer than the one at `j`.
 pub spec fn is_newer_at(answer: [Observation], i: Int, j: Int) -> Bool {
   0 <= i < answer.size

@@ -2,7 +2,7 @@
 // and how the value follows from its answer.
 import ./features { Raw, Reading }
 import ./lookups { call_lookup }
-import ./observations { Observation, is_late, is_newer_at }
+import ./observations { Observation, in_order, is_late, is_newer_at }
 import ./requests { Request }
 import ./versions { counted }
 
@@ -68,7 +68,7 @@ pub spec fn in_window(answer: [Observation], cutoff: Moment, window: Duration) -
 }
 
 pub spec fn values_by_time(observations: [Observation]) -> [F64] {
-  observations.sorted_by(each => each.order_key()).map(each => each.value)
+  in_order(observations).map(each => each.value)
 }
 
 pub spec fn is_newest(answer: [Observation], value: F64?) -> Bool {

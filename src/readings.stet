@@ -1,7 +1,7 @@
 // Works out a raw feature's value from a lookup's answer.
 import ./answers { FutureValue, LateArrival, check_answer }
 import ./features { Reading }
-import ./observations { Observation, is_newer_at }
+import ./observations { Observation, in_order, is_newer_at }
 import ./raw_values { is_newest, was_all_known }
 import ./requests { Request }
 import ./versions { counted, current_versions }
@@ -20,7 +20,7 @@ pub inline fn records_from(request: Request, take answer: List<Observation>) -> 
     if request.is_latest_only {
       is_newest(counted(covered), result.last()?.value)
     } else {
-      identical(result[..], counted(covered).sorted_by(each => each.order_key())[..])
+      identical(result[..], in_order(counted(covered)))
     }
   }
 
@@ -29,7 +29,7 @@ pub inline fn records_from(request: Request, take answer: List<Observation>) -> 
   if is_plain_and_in_order(request, answer) {
     prove identical(covered[..], answer[..])
     prove identical(counted(answer), answer[..])
-    prove identical(answer.sorted_by(each => each.order_key())[..], answer[..])
+    prove identical(in_order(answer), answer[..])
     return answer
   }
 
@@ -94,14 +94,14 @@ fn end_at_newest(edit records: List<Observation>) {
 }
 
 fn sort_oldest_first(edit records: List<Observation>) {
-  spec sorted = (old records).sorted_by(each => each.order_key())
-  claim identical(records[..], sorted[..])
+  spec sorted = in_order(old records)
+  claim identical(records[..], sorted)
 
   spec unsorted = records
   if records.all(record => record.arrived_at is none) {
     // This is the same order, and a key of one number sorts faster.
     records.sort_by_int(record => record.at.micros())
-    prove identical(records[..], sorted[..]) by {
+    prove identical(records[..], sorted) by {
       stable_sorts_agree(records, sorted, unsorted, (a, b) => a.order_key() < b.order_key())
     }
   } else {

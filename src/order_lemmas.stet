@@ -1,11 +1,7 @@
 // Proves that sorting a history changes neither which observations count, nor their order.
-import ./observations { Observation, is_newer_at }
+import ./list_lemmas { filter_by_positions, filter_of_picked, picked }
+import ./observations { Observation, in_order, is_newer_at }
 import ./versions { counted, is_current_version }
-
-// The history oldest first. Observations that tie keep their order.
-pub spec fn in_order(history: [Observation]) -> [Observation] {
-  history.sorted_by(each => each.order_key())
-}
 
 pub proof fn sorting_keeps_filter(history: [Observation], is_kept: fn(Observation) -> Bool) {
   claim identical(in_order(history).filter(is_kept), in_order(history.filter(is_kept)))
@@ -45,6 +41,7 @@ pub proof fn sorting_keeps_counted(history: [Observation]) {
   )
 }
 
+// An observation that's newer than all the others is sorted last.
 pub proof fn newest_comes_last(history: [Observation]) {
   claim every i, each in history {
     if (every j in 0..history.size { j == i or is_newer_at(history, i, j) }) {
@@ -141,32 +138,4 @@ proof fn filter_keeps_order(history: [Observation], positions: [Int], is_kept: f
   earlier = positions[..positions.size - 1]
   filter_keeps_order(history, earlier, is_kept)
   prove every i in earlier.filter(is_kept) { is_newer_at(history, last, i) }
-}
-
-pub spec fn picked<T: Exact>(items: [T], positions: [Int]) -> [T] {
-  require every i in positions { 0 <= i < items.size }
-
-  positions.map(i => items[i])
-}
-
-pub proof fn filter_by_positions<T: Exact>(items: [T], is_kept: fn(T) -> Bool) {
-  claim identical(
-    items.filter(is_kept),
-    picked(items, range_list(0, items.size).filter(i => is_kept(items[i]))),
-  )
-
-  filter_of_picked(items, range_list(0, items.size), is_kept)
-}
-
-proof fn filter_of_picked<T: Exact>(items: [T], positions: [Int], is_kept: fn(T) -> Bool) {
-  require every i in positions { 0 <= i < items.size }
-  claim identical(
-    picked(items, positions).filter(is_kept),
-    picked(items, positions.filter(i => is_kept(items[i]))),
-  )
-
-  last = positions.last() else return
-  earlier = positions[..positions.size - 1]
-  filter_of_picked(items, earlier, is_kept)
-  prove identical(picked(items, positions), picked(items, earlier) + [items[last]])
 }
