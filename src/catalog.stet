@@ -2,6 +2,7 @@
 import graph
 import ./chains { has_no_cycle, is_chain, leads_to, total_delay }
 import ./features { Feature }
+import ./time_limits { longest_duration }
 
 pub type DefinitionError =
   | duplicate_name(Text)
@@ -67,7 +68,7 @@ spec fn is_too_long(features: [Feature], chain: [Size], name: Str) -> Bool {
   chain.last() is some(end)
     and leads_to(features, chain, end)
     and features[end].name == name
-    and total_delay(features, chain) > 1 << 60
+    and total_delay(features, chain) > longest_duration.micros()
 }
 
 // Definitions that passed every check. The three lists are indexed alike.
@@ -209,7 +210,7 @@ pub proof fn catalog_has_no_cycle(catalog: Catalog) {
 
 pub proof fn long_chain_is_fault(features: [Feature], chain: [Size], end: Size) {
   require leads_to(features, chain, end)
-  claim if total_delay(features, chain) > 1 << 60 {
+  claim if total_delay(features, chain) > longest_duration.micros() {
     has_fault(features, :delays_too_long(features[end].name))
   }
 }

@@ -136,8 +136,9 @@ spec fn known_values(label_times: [Moment], values: [F64?], count: Int) -> [Know
 }
 
 // This shares `Total` with the code, so it says which values go in, and not that they add up right.
+// A proof's lists can be of any length, so it leaves out those whose size the code couldn't hold.
 spec fn mean_of(values: [F64]) -> F64? {
-  if 0 < values.size <= 1 << 56 { total_of(values).divided_by(values.size) } else { none }
+  if 0 < values.size <= Size.largest() { total_of(values).divided_by(values.size) } else { none }
 }
 
 spec fn total_of(values: [F64]) -> Total {
@@ -237,10 +238,12 @@ fn running_means(values: [F64]) -> List<F64> {
 }
 
 // Finite values can add up to more than a float holds, though their mean never does. `shrunk` is
-// the same sum divided by `headroom`, which is a power of two that's more than any list's size.
+// the same sum divided by `headroom`.
 type Total { whole: ExactSum = ExactSum.new(), shrunk: ExactSum = ExactSum.new() }
 
-const headroom = F64(1 << 60)
+// This is more than any list's size, so `shrunk` can't overflow. It's a power of two, so scaling by
+// it only changes a float's exponent.
+const headroom = F64(16 * Size.largest())
 
 fn Total.plus(take self, value: F64) -> Total {
   @whole.add(value)

@@ -1,4 +1,5 @@
 import ./features { Feature }
+import ./time_limits { first_moment, longest_duration }
 
 fn hour(n: Int) -> Moment { Moment.epoch() + n * 1h }
 
@@ -55,9 +56,8 @@ test "a summary gets its values oldest first" {
 }
 
 test "a window that's longer than all of time includes the first Moment" {
-  first = Moment.checked_from_micros(-(1 << 59)) else panic("it's in range")
-  expect read_raw(sales(1us * (1 << 60)), hour(-1), hour(10), _ => [
-    Observation { at: first, value: 2.0 },
+  expect read_raw(sales(longest_duration), hour(-1), hour(10), _ => [
+    Observation { at: first_moment, value: 2.0 },
   ]) == 2.0
 }
 

@@ -4,6 +4,7 @@ import ./features { Raw, Reading }
 import ./lookups { call_lookup }
 import ./observations { Observation, in_order, is_late, is_newer_at }
 import ./requests { Request }
+import ./time_limits { first_moment }
 import ./versions { counted }
 
 // Whether the lookup was asked for a raw feature at these times, and `value` is from its answer.
@@ -41,7 +42,11 @@ pub spec fn is_window_of(reading: Reading, request: Request) -> Bool {
     :rolling(rolling) => {
       start = request.cutoff.micros() - rolling.window.micros()
       not request.is_latest_only
-        and if request.after is some(after) { after.micros() == start } else { start < -(1 << 59) }
+        and if request.after is some(after) {
+          after.micros() == start
+        } else {
+          start < first_moment.micros()
+        }
     }
   }
 }

@@ -1,8 +1,7 @@
 // What the caller's lookup is asked for.
 import ./features { Raw }
 import ./observations { Observation, is_late }
-
-const last_moment = Moment.checked_from_micros(1 << 59) else panic("it's in range")
+import ./time_limits { last_moment }
 
 // What a lookup is asked for: the observations of `source` up to and including `cutoff`, as they
 // were known at `known_by`.

@@ -3,6 +3,7 @@
 import ./catalog { Catalog, DefinitionError, has_fault, long_chain_is_fault }
 import ./chains { is_chain, leads_to, total_delay }
 import ./features { Feature }
+import ./time_limits { first_moment }
 
 // A feature's value at the cutoff that's `lag` before the label time. Chains that reach a feature
 // with the same total delay share a step, since there can be exponentially many of them.
@@ -174,14 +175,14 @@ CutoffOutOfRange is Shown {
 pub spec fn Schedule.is_too_early(self, step: Size, label_time: Moment) -> Bool {
   step < @steps.size
     and @feature_of(step).rule is :raw(_)
-    and label_time.micros() - @steps[step].lag.micros() < -(1 << 59)
+    and label_time.micros() - @steps[step].lag.micros() < first_moment.micros()
 }
 
 // A plain - would clamp the result, which would make it too late.
 pub fn Schedule.cutoff(self, step: Size, label_time: Moment) -> Moment fails CutoffOutOfRange {
   require step < @steps.size
   spec exact = label_time.micros() - total_delay(@catalog.features, @chains[step])
-  claim if exact >= -(1 << 59) { succeeds and result.micros() == exact } else { fails }
+  claim if exact >= first_moment.micros() { succeeds and result.micros() == exact } else { fails }
 
   Moment.checked_from_micros(label_time.micros() - @steps[step].lag.micros())
     else fail CutoffOutOfRange { feature: @feature_of(step).name, label_time }

@@ -1,3 +1,5 @@
+import ./time_limits { longest_duration }
+
 // The lags at which the schedule needs a feature, shortest first.
 fn lags_of(features: [Feature], name: Str) -> List<Duration> {
   steps = Schedule.new(Catalog.new(features)).steps
@@ -30,9 +32,8 @@ test "2^60 chains with the same total share one step" {
 }
 
 test "delays that don't fit in a Duration are rejected, and not clamped" {
-  longest = 1us * (1 << 60)
-  price = Feature.latest("price", "prices", longest - 1us)
-  expect lags_of([price, Feature.lagged("top", "price", 1us)], "price") == [longest]
+  price = Feature.latest("price", "prices", longest_duration - 1us)
+  expect lags_of([price, Feature.lagged("top", "price", 1us)], "price") == [longest_duration]
   expect lags_of([price, Feature.lagged("top", "price", 2us)], "price") fails :delays_too_long(
     "price"
   )

@@ -1,5 +1,6 @@
 // Checks that an observation only counts once it has arrived.
 import cutoffs { Feature, FutureValue, LateArrival, Observation, Plan, Request }
+import /src/time_limits { first_moment, last_moment, longest_duration }
 import ./helpers { digits, hour, refund_rate }
 
 fn arrived(at: Int, value: F64, arrival: Int) -> Observation {
@@ -99,10 +100,9 @@ test "values are in order of time, and then of arrival" {
 }
 
 test "no arrival time is older than any, and a tie goes by the answer's order" {
-  first = Moment.checked_from_micros(-(1 << 59)) else panic("it's in range")
   answer = [
     arrived(10, 3.0, 12),
-    Observation { at: hour(10), value: 2.0, arrived_at: first },
+    Observation { at: hour(10), value: 2.0, arrived_at: first_moment },
     arrived(10, 4.0, 12),
     Observation { at: hour(10), value: 1.0 },
   ]
@@ -111,14 +111,13 @@ test "no arrival time is older than any, and a tie goes by the answer's order" {
 }
 
 test "a known-by time is exact from the first Moment to the last" {
-  last = Moment.checked_from_micros(1 << 59) else panic("it's in range")
   plan = Plan.new([
-    Feature.latest("price", "prices", 1us * ((1 << 60) - 1)),
+    Feature.latest("price", "prices", longest_duration - 1us),
     Feature.lagged("column", "price", 1us),
   ])
 
-  table = plan.compute([last], request => {
-    if request.known_by != last - 1us { panic("the known-by time is wrong") }
+  table = plan.compute([last_moment], request => {
+    if request.known_by != last_moment - 1us { panic("the known-by time is wrong") }
     [Observation { at: request.cutoff, value: 1.0, arrived_at: request.known_by }]
   })
 

@@ -1,4 +1,5 @@
 import cutoffs { CutoffOutOfRange, Feature, FutureValue, Observation, Plan, Request }
+import /src/time_limits { first_moment }
 import ./helpers { QuietSpy, Spy, clock, hour, refund_rate }
 
 fn shop(request: Request) -> List<Observation> {
@@ -135,9 +136,8 @@ test "a lookup's own failure reaches the caller" {
 }
 
 test "a cutoff before the first Moment is refused, and not clamped" {
-  first = Moment.checked_from_micros(-(1 << 59)) else panic("it's in range")
-  expect hour_late().compute([first + 1h], clock).rows.size == 1
-  label_time = first + 1h - 1us
+  expect hour_late().compute([first_moment + 1h], clock).rows.size == 1
+  label_time = first_moment + 1h - 1us
   expect hour_late().compute([label_time], clock) fails CutoffOutOfRange {
     feature: "time",
     label_time,

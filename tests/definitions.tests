@@ -1,5 +1,6 @@
 // Checks which definitions a caller can make a plan of, and what they're told about the others.
 import cutoffs { DefinitionError, Feature, Plan }
+import /src/time_limits { longest_duration }
 import ./helpers { refund_rate }
 
 fn refusal_of(definitions: [Feature]) -> Text {
@@ -25,7 +26,7 @@ test "of two faults of a kind, the first is reported" {
 test "of faults of different kinds, the notes say which is reported" {
   faults = [
     Feature.lagged("top", "price", 1us),
-    Feature.latest("price", "prices", 1us * (1 << 60)),
+    Feature.latest("price", "prices", longest_duration),
     Feature.lagged("echo", "echo", 0s),
     Feature.lagged("lost", "nothing", 0s),
     Feature.latest("price", "prices", 0s),
@@ -47,7 +48,7 @@ test "names are compared exactly" {
 }
 
 test "a refusal names the feature, and says what's wrong" {
-  price = Feature.latest("price", "prices", 1us * (1 << 60))
+  price = Feature.latest("price", "prices", longest_duration)
   expect refusal_of([price, price]) == "price is defined more than once"
   expect refusal_of([price, Feature.lagged("top", "price", 1us)])
     == "the delays that lead to price add up to over 36,000 years"

@@ -1,4 +1,5 @@
 import cutoffs { CutoffOutOfRange, Feature, Link, Plan, Trace }
+import /src/time_limits { first_moment }
 import ./helpers { hour, refund_rate }
 
 fn explained(definitions: [Feature], name: Str, label_time: Moment) -> List<Trace> {
@@ -82,7 +83,7 @@ test "a feature with no inputs has no lookups" {
 }
 
 test "a cutoff before the first Moment isn't reported as a later one" {
-  label_time = (Moment.checked_from_micros(-(1 << 59)) else panic("it's in range")) + 3h
+  label_time = first_moment + 3h
   expect explained(refund_rate(), "refund_rate", label_time) fails CutoffOutOfRange {
     feature: "refunds",
     label_time,

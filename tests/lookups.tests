@@ -1,5 +1,6 @@
 // Checks the README's plain and fast lookups, on histories as callers store them.
 import cutoffs { Feature, HistoryIndex, Observation, Plan, Request }
+import /src/time_limits { first_moment, last_moment }
 import ./helpers { history_of, hour, shop, table_of }
 
 // The values of each row at these hours, which both lookups have to agree on.
@@ -103,16 +104,14 @@ test "two chains to one history each see what was known at their own times" {
 }
 
 test "a record may be at the first Moment, and be corrected at the last" {
-  first = Moment.checked_from_micros(-(1 << 59)) else panic("it's in range")
-  last = Moment.checked_from_micros(1 << 59) else panic("it's in range")
   plan = Plan.new([Feature.latest("order", "orders", 0s), Feature.lagged("last", "order", 0s)])
   orders = [
-    Observation { at: first, value: 1.0, id: 1, arrived_at: first },
-    Observation { at: first, value: 2.0, id: 1, arrived_at: last },
+    Observation { at: first_moment, value: 1.0, id: 1, arrived_at: first_moment },
+    Observation { at: first_moment, value: 2.0, id: 1, arrived_at: last_moment },
   ]
 
-  expect table_of(plan, history_of("orders", orders), [first, last - 1us, last]).column("last")
-    == [1.0, 1.0, 2.0]
+  labels = [first_moment, last_moment - 1us, last_moment]
+  expect table_of(plan, history_of("orders", orders), labels).column("last") == [1.0, 1.0, 2.0]
 }
 
 test "the index answers a request that a program builds itself" {
