@@ -2,7 +2,7 @@
 import ./answers { FutureValue, LateArrival }
 import ./features { Raw }
 import ./observations { Observation, is_late }
-import ./raw_values { asks_for, has_lookup_gone_wrong, was_read }
+import ./raw_values { asks_for, has_lookup_gone_wrong, in_window, is_read_from, was_read }
 import ./readings { records_from, value_of }
 import ./requests { Request, request_for }
 
@@ -31,7 +31,17 @@ pub fn read_raw<E>(
 
   request = request_for(raw, cutoff, known_by)
   answer = call_lookup(request, lookup)
-  value_of(raw.reading, records_from(request, answer))
+  spec returned = answer
+  spec covered = answer.filter(each => request.covers(each.at))
+  records = records_from(request, answer)
+  prove match raw.reading {
+    :latest => identical(covered[..], returned[..])
+    :rolling(rolling) => identical(covered[..], in_window(returned, cutoff, rolling.window))
+  }
+
+  value = value_of(raw.reading, records)
+  prove is_read_from(raw.reading, cutoff, returned, value)
+  value
 }
 
 // A claim can't name a parameter's calls, so every call of the lookup goes through here.
