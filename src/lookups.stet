@@ -34,6 +34,8 @@ pub fn read_raw<E>(
   spec returned = answer
   spec covered = answer.filter(each => request.covers(each.at))
   records = records_from(request, answer)
+
+  // The times that the request covers are just those that the feature reads.
   prove match raw.reading {
     :latest => identical(covered[..], returned[..])
     :rolling(rolling) => identical(covered[..], in_window(returned, cutoff, rolling.window))

@@ -65,6 +65,7 @@ proof fn sorting_keeps_current(history: [Observation], sorted: [Observation], i:
     is_newer_at(sorted, j, i) == is_newer_at(history, from[j], from[i])
   }
 
+  // Sorting loses nothing, so any newer version is in both lists.
   prove every origin in 0..history.size {
     from.find(origin) is some(j)
       and identical(sorted[j], history[origin])
