@@ -1,6 +1,6 @@
-fn filled(hours: [Int], values: [F64?]) -> List<F64?> {
-  fill_gaps(hours.map(n => Moment.epoch() + n * 1h), values)
-}
+import /tests/helpers { hour }
+
+fn filled(hours: [Int], values: [F64?]) -> List<F64?> { fill_gaps(hours.map(hour), values) }
 
 // What a gap is filled with, when it comes after these values.
 fn average(values: [F64]) -> F64 {

@@ -1,4 +1,4 @@
-fn hour(n: Int) -> Moment { Moment.epoch() + n * 1h }
+import /tests/helpers { hour }
 
 fn latest_by(cutoff: Moment) -> Request {
   Request { source: "prices", cutoff, after: none, is_latest_only: true, known_by: hour(10) }

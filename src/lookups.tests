@@ -1,16 +1,6 @@
+import /tests/helpers { hour, hourly, raw_of }
 import ./features { Feature }
 import ./time_limits { first_moment, longest_duration }
-
-fn hour(n: Int) -> Moment { Moment.epoch() + n * 1h }
-
-fn history(values: [(Int, F64)]) -> List<Observation> {
-  values.map(((n, value)) => Observation { at: hour(n), value })
-}
-
-fn raw_of(feature: Feature) -> Raw {
-  :raw(raw) = feature.rule else panic("the feature is raw")
-  raw
-}
 
 fn price() -> Raw { raw_of(Feature.latest("price", "prices", 0s)) }
 fn sales(window: Duration) -> Raw { raw_of(Feature.rolling_sum("sales", "orders", window, 0s)) }
@@ -34,17 +24,13 @@ test "a request says just what the feature needs" {
 }
 
 test "the latest value is found in any order, and the later of a tie wins" {
-  expect read_raw(price(), hour(9), hour(10), _ => history([
-    (3, 1.0),
-    (8, 2.0),
-    (8, 3.0),
-    (5, 4.0),
-  ])) == 3.0
+  expect read_raw(price(), hour(9), hour(10), _ => hourly([(3, 1.0), (8, 2.0), (8, 3.0), (5, 4.0)]))
+    == 3.0
   expect read_raw(price(), hour(9), hour(10), _ => []) is none
 }
 
 test "a window includes its end, and not its start" {
-  values = history([(9, 1.0), (6, 10.0), (7, 100.0), (8, 1000.0)])
+  values = hourly([(9, 1.0), (6, 10.0), (7, 100.0), (8, 1000.0)])
   expect read_raw(sales(2h), hour(9), hour(10), _ => values) == 1001.0
 }
 
@@ -52,7 +38,7 @@ fn oldest(values: [F64]) -> F64? { values.first() }
 
 test "a summary gets its values oldest first" {
   opening = raw_of(Feature.rolling("opening", "prices", 5h, oldest, 0s))
-  expect read_raw(opening, hour(9), hour(10), _ => history([(8, 1.0), (5, 2.0), (4, 3.0)])) == 2.0
+  expect read_raw(opening, hour(9), hour(10), _ => hourly([(8, 1.0), (5, 2.0), (4, 3.0)])) == 2.0
 }
 
 test "a window that's longer than all of time includes the first Moment" {
@@ -68,7 +54,7 @@ test "a value from just after the cutoff is refused" {
     raw,
     hour(9),
     hour(10),
-    _ => history([(8, 1.0)]) + [Observation { at, value: 2.0 }],
+    _ => hourly([(8, 1.0)]) + [Observation { at, value: 2.0 }],
   ) fails FutureValue { source: raw.source, cutoff: hour(9), at }
 }
 

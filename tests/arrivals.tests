@@ -1,23 +1,19 @@
 // Checks that an observation only counts once it has arrived.
 import cutoffs { Feature, FutureValue, LateArrival, Observation, Plan, Request }
 import /src/time_limits { first_moment, last_moment, longest_duration }
-import ./helpers { digits, hour, refund_rate }
+import ./helpers { History, digits, hour, hourly, refund_rate, row_given, shop, table_of }
 
 fn arrived(at: Int, value: F64, arrival: Int) -> Observation {
   Observation { at: hour(at), value, arrived_at: hour(arrival) }
 }
 
 // One order and one refund that were on time, and some more refunds.
-fn shop(source: Str, refunds: [Observation]) -> List<Observation> {
-  if source == "orders" { return [Observation { at: hour(10), value: 100.0 }] }
-  [Observation { at: hour(12), value: 25.0 }] + refunds
+fn with_refunds(refunds: [Observation]) -> History {
+  shop(orders: hourly([(10, 100.0)]), refunds: hourly([(12, 25.0)]) + refunds)
 }
 
 fn rates_with(refund: Observation) -> List<F64?>? {
-  table = Plan.new(refund_rate()).compute([hour(30), hour(31)], request => {
-    shop(request.source, [refund]).filter(each => request.includes(each))
-  })
-
+  table = table_of(Plan.new(refund_rate()), with_refunds([refund]), [hour(30), hour(31)])
   table.column("refund_rate")
 }
 
@@ -32,7 +28,7 @@ test "a record that arrived early still waits for the cutoff" {
 }
 
 fn ignoring_arrivals(request: Request) -> List<Observation> {
-  shop(request.source, [arrived(20, 50.0, 29)]).filter(each => each.at <= request.cutoff)
+  with_refunds([arrived(20, 50.0, 29)])[request.source].filter(each => each.at <= request.cutoff)
 }
 
 test "a lookup that ignores arrivals fails the call, if one of them is too late" {
@@ -50,7 +46,7 @@ test "a value from after the cutoff is reported ahead of a late arrival" {
   var refunds: List<Observation> = [arrived(20, 50.0, 29), Observation { at: hour(40), value: 1.0 }]
   if each(false, true) { refunds.reverse() }
   expect Plan.new(refund_rate())
-    .compute([hour(30)], request => shop(request.source, refunds)) fails FutureValue {
+    .compute([hour(30)], request => with_refunds(refunds)[request.source]) fails FutureValue {
       source: "refunds",
       cutoff: hour(22),
       at: hour(40),
@@ -60,7 +56,7 @@ test "a value from after the cutoff is reported ahead of a late arrival" {
 test "the answer's first value from after the cutoff is named" {
   refunds = [arrived(30, 1.0, 5), arrived(40, 1.0, 5), arrived(25, 1.0, 5)]
   expect Plan.new(refund_rate())
-    .compute([hour(30)], request => shop(request.source, refunds)) fails FutureValue {
+    .compute([hour(30)], request => with_refunds(refunds)[request.source]) fails FutureValue {
       source: "refunds",
       cutoff: hour(22),
       at: hour(30),
@@ -70,7 +66,7 @@ test "the answer's first value from after the cutoff is named" {
 test "the first late arrival is named, even if it's older than the window" {
   refunds = [arrived(-50, 1.0, 30), arrived(20, 50.0, 29)]
   expect Plan.new(refund_rate())
-    .compute([hour(30)], request => shop(request.source, refunds)) fails LateArrival {
+    .compute([hour(30)], request => with_refunds(refunds)[request.source]) fails LateArrival {
       source: "refunds",
       known_by: hour(28),
       arrived_at: hour(30),
@@ -85,14 +81,8 @@ test "a late arrival's failure says which times were at fault" {
 
 // The digits of a window and the latest value, at hour 20.
 fn order_of(answer: [Observation]) -> List<F64?> {
-  plan = Plan.new([
-    Feature.rolling("digits", "prices", 24h, digits, 0s),
-    Feature.latest("price", "prices", 0s),
-    Feature.lagged("window", "digits", 0s),
-    Feature.lagged("latest", "price", 0s),
-  ])
-
-  plan.compute([hour(20)], _ => answer).rows[0].values
+  window = Feature.rolling("digits", "prices", 24h, digits, 0s)
+  row_given(answer, [window, Feature.latest("price", "prices", 0s)], hour(20))
 }
 
 test "values are in order of time, and then of arrival" {

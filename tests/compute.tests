@@ -1,19 +1,18 @@
 import cutoffs { CutoffOutOfRange, Feature, FutureValue, Observation, Plan, Request }
 import /src/time_limits { first_moment }
-import ./helpers { QuietSpy, Spy, clock, hour, refund_rate }
-
-fn shop(request: Request) -> List<Observation> {
-  values: List<(Int, F64)> = if request.source == "orders" {
-    [(10, 60.0), (20, 40.0), (28, 100.0)]
-  } else {
-    [(21, 5.0), (22, 20.0), (23, 25.0)]
-  }
-
-  values.map(((n, value)) => Observation { at: hour(n), value }).filter(o => request.covers(o.at))
-}
+import ./helpers { QuietSpy, Spy, clock, hour, hourly, refund_rate, shop }
 
 test "a ratio of two rolling sums uses only what was known" {
-  table = Plan.new(refund_rate()).compute([hour(5), hour(28), hour(30), hour(31), hour(37)], shop)
+  history = shop(orders: hourly([(10, 60.0), (20, 40.0), (28, 100.0)]), refunds: hourly([
+    (21, 5.0),
+    (22, 20.0),
+    (23, 25.0),
+  ]))
+
+  table = Plan.new(refund_rate()).compute([5, 28, 30, 31, 37].map(hour), request => {
+    history[request.source].filter(each => request.covers(each.at))
+  })
+
   expect table.columns == ["refund_rate"]
   expect table.column("refund_rate") == [none, 0.0, 0.25, 0.25, 50.0 / 140.0]
   expect table.column("sales") is none

@@ -1,6 +1,6 @@
 // Checks that a record counts once, as the newest version that was known.
-import cutoffs { Feature, FutureValue, HistoryIndex, LateArrival, Observation, Plan, Raw }
-import ./helpers { digits, history_of, hour }
+import cutoffs { Feature, FutureValue, LateArrival, Observation, Plan }
+import ./helpers { column_of, digits, hour }
 
 fn version(id: Int, at: Int, value: F64, arrival: Int) -> Observation {
   Observation { at: hour(at), value, arrived_at: hour(arrival), id }
@@ -8,17 +8,6 @@ fn version(id: Int, at: Int, value: F64, arrival: Int) -> Observation {
 
 fn withdrawal(id: Int, at: Int, arrival: Int) -> Observation {
   Observation.withdrawal(hour(at), id, arrived_at: hour(arrival))
-}
-
-// A raw feature's values at these hours, which the README's plain and fast lookups have to agree
-// on.
-fn column_of(raw: Feature, history: [Observation], hours: [Int]) -> List<F64?>? {
-  plan = Plan.new([raw, Feature.lagged("column", raw.name, 0s)])
-  table = plan.compute(hours.map(hour), request => history.filter(each => request.includes(each)))
-  :raw(Raw { source, .. }) = raw.rule else panic("the feature is raw")
-  index = HistoryIndex.new(history_of(source, history))
-  expect plan.compute(hours.map(hour), request => index.search(request)) == table
-  table.column("column")
 }
 
 fn sales() -> Feature {
@@ -69,7 +58,7 @@ test "the latest value falls back to the newest record that remains" {
   expect column_of(price(), prices(), [1, 4, 5, 6, 9]) == [10.0, 20.0, 11.0, none, 30.0]
 }
 
-fn sales_at_twenty(history: [Observation]) -> F64? { (try column_of(sales(), history, [20]))[0] }
+fn sales_at_twenty(history: [Observation]) -> F64? { column_of(sales(), history, [20])[0] }
 
 test "a record is one time and one ID" {
   hundred = Observation { at: hour(10), value: 100.0, id: 1 }

@@ -1,15 +1,11 @@
 // Checks that the columns which are named have their gaps filled, and that nothing else changes.
-import cutoffs { Feature, FillError, FutureValue, HistoryIndex, Observation, Plan, Request, Table }
-import ./helpers { QuietSpy, Spy, history_of, hour, hourly, table_of }
+import cutoffs { Feature, FillError, FutureValue, Observation, Plan, Request, Table }
+import ./helpers { QuietSpy, Spy, history_of, hour, hourly, plain_lookup, plan_of, shop, table_of }
 
-fn shop(request: Request) -> List<Observation> {
-  values: List<(Int, F64)> = if request.source == "orders" {
-    [(1, 80.0), (2, 80.0), (3, 80.0)]
-  } else {
-    [(1, 20.0), (2, 70.0)]
-  }
-
-  values.map(((n, value)) => Observation { at: hour(n), value }).filter(o => request.includes(o))
+// There are no sales before hour 1 or after hour 3, so the rate is missing there.
+fn lookup(request: Request) -> List<Observation> {
+  orders = hourly([(1, 80.0), (2, 80.0), (3, 80.0)])
+  plain_lookup(shop(orders, refunds: hourly([(1, 20.0), (2, 70.0)])), request)
 }
 
 fn rate_plan(others: [Feature] = []) -> Plan {
@@ -23,24 +19,24 @@ fn rate_plan(others: [Feature] = []) -> Plan {
 }
 
 fn filled(hours: [Int], fill: [Text] = ["rate"], others: [Feature] = []) -> Table {
-  rate_plan(others).compute_filled(hours.map(hour), fill, shop)
+  rate_plan(others).compute_filled(hours.map(hour), fill, lookup)
 }
 
 test "gaps are filled, and only when that's asked for" {
   expect filled([1, 2, 3, 4, 5]).column("rate") == [0.25, 0.875, 0.0, 0.375, 0.375]
-  unfilled = rate_plan().compute([1, 2, 3, 4, 5].map(hour), shop)
+  unfilled = rate_plan().compute([1, 2, 3, 4, 5].map(hour), lookup)
   expect unfilled.column("rate") == [0.25, 0.875, 0.0, none, none]
 }
 
-fn watched_shop(request: Request) -> List<Observation> {
+fn watched_lookup(request: Request) -> List<Observation> {
   Spy.saw(request.source, request.cutoff, request.known_by)
-  shop(request)
+  lookup(request)
 }
 
 test "the lookup gets the same requests either way" with Spy = QuietSpy {} {
   labels = [1, 2, 3, 4, 5].map(hour)
-  _ = rate_plan().compute(labels, watched_shop)
-  _ = rate_plan().compute_filled(labels, ["rate"], watched_shop)
+  _ = rate_plan().compute(labels, watched_lookup)
+  _ = rate_plan().compute_filled(labels, ["rate"], watched_lookup)
   requests = Spy.saw.calls.map(call => (call.args.source, call.args.cutoff, call.args.known_by))
   expect requests.size == 20 and requests[..10] == requests[10..]
 }
@@ -75,17 +71,17 @@ test "each column has its own average" {
 }
 
 test "amounts that should cancel give an enormous ratio, which filling spreads" {
-  history = helpers.shop(
-    orders: hourly([(1, 10.10), (1, 20.20), (1, -30.30), (2, 80.0)]),
-    refunds: hourly([(1, 5.0), (2, 20.0)]),
-  )
+  history = shop(orders: hourly([(1, 10.10), (1, 20.20), (1, -30.30), (2, 80.0)]), refunds: hourly([
+    (1, 5.0),
+    (2, 20.0),
+  ]))
 
   expect table_of(rate_plan(), history, [1, 2, 3].map(hour), fill: ["rate"]).column("rate")
     == [-2_814_749_767_106_560.0, 0.25, -1_407_374_883_553_280.0]
 }
 
 test "whole cents cancel, and a row that's computed alone isn't filled" {
-  history = helpers.shop(
+  history = shop(
     orders: hourly([(1, 1010.0), (1, 2020.0), (1, -3030.0), (2, 8000.0)]),
     refunds: hourly([(1, 500.0), (2, 2000.0)]),
   )
@@ -96,9 +92,8 @@ test "whole cents cancel, and a row that's computed alone isn't filled" {
 }
 
 fn filled_prices(history: [Observation], hours: [Int]) -> List<F64?> {
-  plan = Plan.new([Feature.latest("latest", "prices", 0s), Feature.lagged("price", "latest", 0s)])
-  index = HistoryIndex.new(history_of("prices", history))
-  table = plan.compute_filled(hours.map(hour), ["price"], request => index.search(request))
+  plan = plan_of([Feature.latest("price", "prices", 0s)])
+  table = table_of(plan, history_of("prices", history), hours.map(hour), fill: ["price_column"])
   table.rows.map(row => row.values[0])
 }
 
@@ -131,8 +126,8 @@ type Hour = Int where 0 <= it <= 7
 
 // A column that has any floats at all, so that a sum's order would show in its last digits.
 fn filled_bits(values: [F64?; 8], hours: [Hour]) -> List<u64?> {
-  plan = Plan.new([Feature.latest("latest", "values", 0s), Feature.lagged("value", "latest", 0s)])
-  table = plan.compute_filled(hours.map(hour), ["value"], request => {
+  plan = plan_of([Feature.latest("value", "values", 0s)])
+  table = plan.compute_filled(hours.map(hour), ["value_column"], request => {
     value = values[(request.cutoff - hour(0)) / 1h] else return []
     [Observation { at: request.cutoff, value }]
   })
@@ -152,9 +147,9 @@ test "the order of the label times doesn't change a bit of any row" (
 test "a name that isn't a column is refused before any lookup" with Spy = QuietSpy {} {
   labels = List.filled_by(each(0, 5), hour)
   plan = rate_plan()
-  expect plan.compute_filled(labels, ["sales"], watched_shop) fails :raw_feature("sales")
-  expect plan.compute_filled(labels, ["rate", "rat"], watched_shop) fails :unknown_name("rat")
-  expect plan.compute_filled(labels, ["rat", "sales"], watched_shop) fails :unknown_name("rat")
+  expect plan.compute_filled(labels, ["sales"], watched_lookup) fails :raw_feature("sales")
+  expect plan.compute_filled(labels, ["rate", "rat"], watched_lookup) fails :unknown_name("rat")
+  expect plan.compute_filled(labels, ["rat", "sales"], watched_lookup) fails :unknown_name("rat")
   expect Spy.saw.calls.is_empty()
 }
 
@@ -167,7 +162,7 @@ test "a refusal says which name is wrong, and why" {
 test "naming a column twice fills it once, and naming none fills nothing" {
   hours = [1, 2, 3, 4, 5]
   expect filled(hours, ["rate", "rate"]) == filled(hours)
-  expect filled(hours, []) == rate_plan().compute(hours.map(hour), shop)
+  expect filled(hours, []) == rate_plan().compute(hours.map(hour), lookup)
 }
 
 test "a value from the future still fails the call" {

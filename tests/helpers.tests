@@ -1,4 +1,4 @@
-import cutoffs { Feature, HistoryIndex, Observation, Plan, Request, Table }
+import cutoffs { Feature, HistoryIndex, Observation, Plan, Raw, Request, Table }
 
 pub type History = Map<Text, List<Observation>>
 
@@ -49,13 +49,38 @@ fn computed(
   plan.compute_filled(label_times, fill, lookup)
 }
 
-// The README's example.
+// The definitions of the README's first example.
 pub fn refund_rate() -> List<Feature> {
   [
     Feature.rolling_sum("refunds", source: "refunds", window: 24h, delay: 6h),
     Feature.rolling_sum("sales", source: "orders", window: 24h, delay: 1h),
     Feature.ratio("refund_rate", "refunds", "sales", delay: 2h),
   ]
+}
+
+pub fn raw_of(feature: Feature) -> Raw {
+  :raw(raw) = feature.rule else panic("the feature is raw")
+  raw
+}
+
+// A plan with a column for each raw feature, in order. The column of "price" is "price_column".
+pub fn plan_of(raws: [Feature]) -> Plan {
+  Plan.new(raws + raws.map(raw => Feature.lagged("{raw.name}_column", raw.name, 0s)))
+}
+
+// The values at these hours, by both lookups, of raw features that share one source.
+pub fn rows_of(raws: [Feature], stored: [Observation], hours: [Int]) -> List<List<F64?>> {
+  history = history_of(raw_of(raws[0]).source, stored)
+  table_of(plan_of(raws), history, hours.map(hour)).rows.map(row => row.values)
+}
+
+pub fn column_of(raw: Feature, stored: [Observation], hours: [Int]) -> List<F64?> {
+  rows_of([raw], stored, hours).map(row => row[0])
+}
+
+// The values of raw features, if the lookup gives this very answer whatever it's asked for.
+pub fn row_given(answer: [Observation], raws: [Feature], label_time: Moment) -> List<F64?> {
+  plan_of(raws).compute([label_time], _ => answer).rows[0].values
 }
 
 // The values as the digits of one number, so that their order shows. It's missing if there's none.

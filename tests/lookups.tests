@@ -1,29 +1,12 @@
 // Checks the README's plain and fast lookups, on histories as callers store them.
 import cutoffs { Feature, HistoryIndex, Observation, Plan, Request }
 import /src/time_limits { first_moment, last_moment }
-import ./helpers { history_of, hour, shop, table_of }
-
-// The values of each row at these hours, which both lookups have to agree on.
-fn rows_of(plan: Plan, history: Map<Text, List<Observation>>, hours: [Int]) -> List<List<F64?>> {
-  table = plan.compute(hours.map(hour), request => {
-    (history.get(request.source) else []).filter(observation => request.includes(observation))
-  })
-
-  index = HistoryIndex.new(history)
-  expect plan.compute(hours.map(hour), request => index.search(request)) == table
-  table.rows.map(row => row.values)
-}
+import ./helpers { history_of, hour, plan_of, rows_of, shop, table_of }
 
 // The latest order and a day's sum of orders.
 fn last_and_sum(orders: [Observation], hours: [Int]) -> List<List<F64?>> {
-  plan = Plan.new([
-    Feature.latest("latest", "orders", 0s),
-    Feature.rolling_sum("sales", "orders", 24h, 0s),
-    Feature.lagged("last", "latest", 0s),
-    Feature.lagged("sum", "sales", 0s),
-  ])
-
-  rows_of(plan, history_of("orders", orders), hours)
+  sum = Feature.rolling_sum("sum", "orders", 24h, 0s)
+  rows_of([Feature.latest("last", "orders", 0s), sum], orders, hours)
 }
 
 test "a history may be stored newest first" {
@@ -68,7 +51,7 @@ test "a source with nothing stored has an empty history" {
   ])
 
   history = history_of("orders", [Observation { at: hour(1), value: 100.0 }])
-  expect rows_of(plan, history, [2]) == [[0.0, none]]
+  expect table_of(plan, history, [hour(2)]).rows.map(row => row.values) == [[0.0, none]]
 }
 
 test "a withdrawal leaves a record with the same ID in another source alone" {
@@ -104,14 +87,15 @@ test "two chains to one history each see what was known at their own times" {
 }
 
 test "a record may be at the first Moment, and be corrected at the last" {
-  plan = Plan.new([Feature.latest("order", "orders", 0s), Feature.lagged("last", "order", 0s)])
+  plan = plan_of([Feature.latest("order", "orders", 0s)])
   orders = [
     Observation { at: first_moment, value: 1.0, id: 1, arrived_at: first_moment },
     Observation { at: first_moment, value: 2.0, id: 1, arrived_at: last_moment },
   ]
 
   labels = [first_moment, last_moment - 1us, last_moment]
-  expect table_of(plan, history_of("orders", orders), labels).column("last") == [1.0, 1.0, 2.0]
+  expect table_of(plan, history_of("orders", orders), labels).column("order_column")
+    == [1.0, 1.0, 2.0]
 }
 
 test "the index answers a request that a program builds itself" {

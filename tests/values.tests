@@ -1,6 +1,6 @@
 // Checks the values that a caller gets from odd numbers and from times that are microseconds apart.
 import cutoffs { Feature, Observation, Plan }
-import ./helpers { digits, hour }
+import ./helpers { digits, hour, hourly, row_given }
 
 const nan = 0.0 / 0.0
 const infinity = F64.infinity()
@@ -10,23 +10,22 @@ fn is_same(a: F64?, b: F64?) -> Bool { "{[a]}" == "{[b]}" }
 
 // The value of a raw feature at hour 9, if the lookup returns this history.
 fn value_at_nine(raw: Feature, history: [Observation]) -> F64? {
-  plan = Plan.new([raw, Feature.lagged("column", raw.name, 0s)])
-  plan.compute([hour(9)], _ => history).rows[0].values[0]
+  row_given(history, [raw], hour(9))[0]
 }
 
-// The values are a second apart, and the last is at hour 9.
-fn history_of(values: [F64]) -> List<Observation> {
+// The last of the values is at hour 9.
+fn a_second_apart(values: [F64]) -> List<Observation> {
   List.filled_by(values.size, i => {
     Observation { at: hour(9) - (values.size - 1 - i) * 1s, value: values[i] }
   })
 }
 
 fn latest_of(values: [F64]) -> F64? {
-  value_at_nine(Feature.latest("price", "prices", 0s), history_of(values))
+  value_at_nine(Feature.latest("price", "prices", 0s), a_second_apart(values))
 }
 
 fn sum_of(values: [F64]) -> F64? {
-  value_at_nine(Feature.rolling_sum("sales", "orders", 1h, 0s), history_of(values))
+  value_at_nine(Feature.rolling_sum("sales", "orders", 1h, 0s), a_second_apart(values))
 }
 
 fn ratio_of(numerator: F64, denominator: F64) -> F64? {
@@ -37,7 +36,7 @@ fn ratio_of(numerator: F64, denominator: F64) -> F64? {
   ])
 
   table = plan.compute([hour(9)], request => {
-    history_of([if request.source == "top" { numerator } else { denominator }])
+    a_second_apart([if request.source == "top" { numerator } else { denominator }])
   })
 
   table.rows[0].values[0]
@@ -104,10 +103,7 @@ test "the latest value may be newer by a microsecond, or very old" {
 
 test "a summary gets every value, with ties in the lookup's order, and may be missing" {
   summary = Feature.rolling("digits", "prices", 5h, digits, 0s)
-  history = [(8, 3.0), (6, 2.0), (8, 1.0), (8, 1.0), (6, 0.0), (8, 4.0)].map(((n, value)) => {
-    Observation { at: hour(n), value }
-  })
-
+  history = hourly([(8, 3.0), (6, 2.0), (8, 1.0), (8, 1.0), (6, 0.0), (8, 4.0)])
   expect value_at_nine(summary, history) == 203_114.0
   expect value_at_nine(summary, []) is none
 }
