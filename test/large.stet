@@ -1,21 +1,10 @@
 // Runs the built package on many label times, on a very long chain, on a very wide feature, on
 // windows that are full of versions and on a column that's full of gaps.
 import cutoffs { Feature, HistoryIndex, Observation, Plan, Request }
-
-data WrongAnswer { check: Text }
-
-fn verify(check: Str, is_right: Bool) {
-  if not is_right { fail WrongAnswer { check } }
-}
-
-fn minute(n: Int) -> Moment { Moment.epoch() + n * 1m }
+import ./checks { minute, stored_orders, verify }
 
 fn clock(request: Request) -> List<Observation> {
   [Observation { at: request.cutoff, value: F64((request.cutoff - minute(0)) / 1m) }]
-}
-
-fn history_of(source: Str, observations: [Observation]) -> Map<Text, List<Observation>> {
-  Map.of_pairs([(copy source, copy observations)])
 }
 
 fn many_label_times() {
@@ -58,7 +47,7 @@ fn long_chain() {
     return verify("the whole cycle", error is :cycle(names) and names.size == length + 1)
   }
 
-  fail WrongAnswer { check: "the cycle is rejected" }
+  verify("the cycle is rejected", false)
 }
 
 fn last_input(values: [F64?]) -> F64? { try values.last() }
@@ -70,24 +59,6 @@ fn wide_feature() {
   plan = Plan.new(definitions)
   verify("the wide value", plan.compute([minute(width)], clock).column("all") == [1.0])
   verify("a trace for each input", plan.explain("all", minute(0))?.size == width)
-}
-
-// Each row's latest price is withdrawn, so the search has to go back one time, and no further.
-fn many_latest_values() {
-  count = 300_000
-  history = List.filled_by(2 * count, n => {
-    at = minute(n / 2)
-    if n % 2 == 0 {
-      Observation { at, value: F64(n / 2), id: 1 }
-    } else {
-      Observation.withdrawal(at, 1, arrived_at: if n % 4 == 3 { at } else { minute(count) })
-    }
-  })
-
-  plan = Plan.new([Feature.latest("price", "prices", 0s), Feature.lagged("column", "price", 0s)])
-  index = HistoryIndex.new(history_of("prices", history))
-  table = plan.compute(List.filled_by(count, minute), request => index.search(request))
-  for n, row in table.rows { verify("each latest price", row.values == [F64(n - n % 2)]) }
 }
 
 const version_count = 100_000
@@ -104,7 +75,7 @@ fn verify_window(check: Str, history: [Observation], sum: F64, latest: F64?) {
   labels = [minute(version_count - 1)]
   start = Clock.monotonic()
   plain = plan.compute(labels, request => history.filter(each => request.includes(each)))
-  index = HistoryIndex.new(history_of("orders", history))
+  index = HistoryIndex.new(stored_orders(history))
   fast = plan.compute(labels, request => index.search(request))
   verify("{check}, in under a second", Clock.monotonic() - start < 1s)
   verify(check, plain.rows[0].values == [some(sum), latest] and fast == plain)
@@ -163,7 +134,6 @@ fn main() {
   many_label_times()
   long_chain()
   wide_feature()
-  many_latest_values()
   many_versions()
   many_gaps()
 }

@@ -1,10 +1,8 @@
 // Times the fast lookup's latest values, on large histories of many shapes.
 import cutoffs { Feature, HistoryIndex, Observation, Plan }
+import ./checks { minute, stored_orders, verify }
 
-data WrongAnswer { check: Text, row: Int }
 data TooSlow { check: Text, took: Duration }
-
-fn minute(n: Int) -> Moment { Moment.epoch() + n * 1m }
 
 fn plan_of_last(delay: Duration) -> Plan {
   Plan.new([Feature.latest("order", "orders", delay), Feature.lagged("last", "order", 0s)])
@@ -12,7 +10,7 @@ fn plan_of_last(delay: Duration) -> Plan {
 
 // Returns the latest order at each label time, unless that takes five seconds with the indexing.
 fn last_orders(check: Str, orders: [Observation], labels: [Moment], delay: Duration) -> List<F64?> {
-  history = Map.of_pairs([(copy "orders", copy orders)])
+  history = stored_orders(orders)
   start = Clock.monotonic()
   index = HistoryIndex.new(history)
   table = plan_of_last(delay).compute(labels, request => index.search(request))
@@ -21,7 +19,7 @@ fn last_orders(check: Str, orders: [Observation], labels: [Moment], delay: Durat
   table.rows.map(row => row.values[0])
 }
 
-fn verify(
+fn verify_rows(
   check: Str,
   orders: [Observation],
   labels: [Moment],
@@ -29,9 +27,7 @@ fn verify(
   expected: fn(Int) -> F64?,
 ) {
   values = last_orders(check, orders, labels, delay)
-  for row in 0..labels.size {
-    if values[row] != expected(row) { fail WrongAnswer { check, row } }
-  }
+  for row in 0..labels.size { verify(check, values[row] == expected(row), row) }
 }
 
 // There are 10,000 of these moments in a day.
@@ -44,22 +40,43 @@ fn daily_order(n: Int) -> Observation {
 fn dated_by_the_day() {
   orders = List.filled_by(300_000, daily_order)
   labels = List.filled_by(300_000, n => tick(n) + 24h)
-  verify("dated by the day", orders, labels, 24h, n => F64(n - n % 10_000 + 9_999))
+  verify_rows("dated by the day", orders, labels, 24h, n => F64(n - n % 10_000 + 9_999))
 
   unnamed = orders.map(order => Observation { ..order, id: none })
-  verify("dated by the day, with no IDs", unnamed, labels, 24h, n => F64(n - n % 10_000 + 9_999))
+  verify_rows(
+    "dated by the day, with no IDs",
+    unnamed,
+    labels,
+    24h,
+    n => F64(n - n % 10_000 + 9_999),
+  )
 }
 
 fn arriving_through_the_day() {
   var orders = List.filled_by(300_000, n => Observation { ..daily_order(n), arrived_at: tick(n) })
   labels = List.filled_by(300_000, n => tick(n) + 2s)
-  verify("arriving through the day", orders, labels, 0s, n => F64(n))
+  verify_rows("arriving through the day", orders, labels, 0s, n => F64(n))
 
   for n in 1..300_000 by 2 {
     orders.push(Observation.withdrawal(orders[n].at, n, tick(n) + 1s))
   }
 
-  verify("with the odd orders withdrawn", orders, labels, 0s, n => F64(n - n % 2))
+  verify_rows("with the odd orders withdrawn", orders, labels, 0s, n => F64(n - n % 2))
+}
+
+// Each odd row's latest order is withdrawn, so the search has to go back one time, and no further.
+fn withdrawn_by_turns() {
+  count = 300_000
+  orders = List.filled_by(2 * count, n => {
+    at = minute(n / 2)
+    if n % 2 == 0 {
+      Observation { at, value: F64(n / 2), id: 1 }
+    } else {
+      Observation.withdrawal(at, 1, arrived_at: if n % 4 == 3 { at } else { minute(count) })
+    }
+  })
+
+  verify_rows("withdrawn by turns", orders, List.filled_by(count, minute), 0s, n => F64(n - n % 2))
 }
 
 fn late_orders(arrival: fn(Int) -> Int) -> List<Observation> {
@@ -71,12 +88,12 @@ fn late_orders(arrival: fn(Int) -> Int) -> List<Observation> {
 fn arriving_late() {
   labels = List.filled_by(1_000_000, minute)
   month = 43_200
-  verify("30 days late", late_orders(n => n + month), labels, 0s, n => {
+  verify_rows("30 days late", late_orders(n => n + month), labels, 0s, n => {
     if n < month { none } else { F64(n - month) }
   })
 
   orders = late_orders(n => if n % 50_000 == 0 { n } else { labels.size })
-  verify("a few on time", orders, labels, 0s, n => F64(n - n % 50_000))
+  verify_rows("a few on time", orders, labels, 0s, n => F64(n - n % 50_000))
 }
 
 const shape_size = 300_000
@@ -90,7 +107,7 @@ fn verify_shape(check: Str, order: fn(Int) -> Observation) {
     plain = plan_of_last(0s)
       .compute([minute(row)], request => { orders.filter(each => request.includes(each)) })
 
-    if plain.rows[0].values != [values[row]] { fail WrongAnswer { check, row } }
+    verify(check, plain.rows[0].values == [values[row]], row)
   }
 }
 
@@ -153,6 +170,7 @@ fn late_records() {
 fn main() {
   dated_by_the_day()
   arriving_through_the_day()
+  withdrawn_by_turns()
   arriving_late()
   shared_times()
   late_records()
