@@ -9,6 +9,11 @@ pub fn clock(request: Request) -> List<Observation> {
   [Observation { at: request.cutoff, value: (request.cutoff - hour(0)).float_seconds() / 3600.0 }]
 }
 
+// A version of a record, whose time and arrival are in hours.
+pub fn version(id: Int, at: Int, value: F64, arrival: Int) -> Observation {
+  Observation { at: hour(at), value, arrived_at: hour(arrival), id }
+}
+
 // A history with just one source.
 pub fn history_of(source: Str, observations: [Observation]) -> History {
   Map.of_pairs([(copy source, copy observations)])
@@ -58,6 +63,12 @@ pub fn refund_rate() -> List<Feature> {
   ]
 }
 
+pub fn sales() -> Feature {
+  Feature.rolling_sum("sales", "orders", window: 24h, delay: 1h)
+}
+
+pub fn price() -> Feature { Feature.latest("price", "prices", 0s) }
+
 pub fn raw_of(feature: Feature) -> Raw {
   :raw(raw) = feature.rule else panic("the feature is raw")
   raw
@@ -76,6 +87,14 @@ pub fn rows_of(raws: [Feature], stored: [Observation], hours: [Int]) -> List<Lis
 
 pub fn column_of(raw: Feature, stored: [Observation], hours: [Int]) -> List<F64?> {
   rows_of([raw], stored, hours).map(row => row[0])
+}
+
+pub fn sales_at_twenty(history: [Observation]) -> F64? { column_of(sales(), history, [20])[0] }
+
+// The latest order and a day's sum of orders.
+pub fn last_and_sum(orders: [Observation], hours: [Int]) -> List<List<F64?>> {
+  sum = Feature.rolling_sum("sum", "orders", 24h, 0s)
+  rows_of([Feature.latest("last", "orders", 0s), sum], orders, hours)
 }
 
 // The values of raw features, if the lookup gives this very answer whatever it's asked for.
