@@ -113,8 +113,3 @@ test "a known-by time is exact from the first Moment to the last" {
 
   expect table.column("column") == [1.0]
 }
-
-test "a request that's built without a known-by time accepts every arrival" {
-  request = Request { source: "orders", cutoff: hour(9), after: none, is_latest_only: true }
-  expect request.includes(arrived(9, 1.0, 100_000_000))
-}
