@@ -22,7 +22,7 @@ None.
 - A withdrawal, or an observation that's older than the window, fails the call like any other if it wasn't known yet. The failure names the answer's first from after the cutoff, or else its first late arrival.
 - A `Request` that a program builds without a known-by time accepts every arrival.
 - The sum in a rolling sum or an average is exact until it's rounded once, so it doesn't depend on the order of its values. Finite values never average to infinity.
-- NaN and infinities pass through sums and ratios as floats do.
+- NaN and infinities pass through sums, ratios and averages as floats do.
 - A derived feature with no inputs is allowed, and makes no lookups.
 - Every definition is checked, even a raw one that nothing uses. Only one fault is reported. It's the first bad delay or window, or else the first repeated name, the first unknown input, a cycle or delays that are too long, in that order.
 - A label time that's given twice gets two rows, and is looked up twice.
